@@ -1,0 +1,63 @@
+// What a student can ask: how many items go into how many boxes, and within which limits.
+
+// A number of items or boxes. A listed case has an entry for each, and no list can be longer.
+pub type Count = Int where 0 <= it <= 1 << 48
+
+pub type Kind = distinct | identical
+
+// How many items a box may hold.
+pub data Limit { least: Count = 0, most: Count? = none } where least <= (most else least)
+
+// A box with a limit of its own. Boxes are numbered from 0 here, and from 1 when they are spoken.
+pub data SpecialBox { box: Count, limit: Limit }
+
+pub data Problem {
+  items: Count,
+  item_kind: Kind,
+  boxes: Count,
+  box_kind: Kind,
+  usual: Limit = Limit {},  // The limit of every box that isn't special.
+  special: List<SpecialBox> = [],
+} where box_kind == :distinct or special.is_empty(), are_in_order(special, boxes)
+
+fn are_in_order(special: [SpecialBox], boxes: Count) -> Bool {
+  every i in 0..special.size {
+    special[i].box < boxes and (i == 0 or special[i - 1].box < special[i].box)
+  }
+}
+
+pub fn Limit.allows(self, size: Int) -> Bool { @least <= size <= (@most else size) }
+
+// The most that the box can take of this many items.
+pub fn Limit.most_of(self, items: Count) -> Count { min(@most else items, items) }
+
+pub fn Problem.limit_of(self, box: Int) -> Limit {
+  @special.first_where(entry => entry.box == box)?.limit else @usual
+}
+
+// Replaces the limits, and keeps a box special only if its limit really sets it apart.
+pub fn Problem.with_limits(self, usual: Limit, special: [SpecialBox]) -> Problem {
+  if special.first() is some(first) and special.count(s => s.limit == first.limit) == @boxes {
+    return Problem { ..self, usual: first.limit, special: [] }
+  }
+
+  Problem { ..self, usual, special: special.filter(entry => entry.limit != usual) }
+}
+
+pub fn Problem.usual_boxes(self) -> Int { @boxes - @special.size }
+
+// How many items it takes to give every box its minimum.
+pub fn Problem.needed(self) -> i128 {
+  var total = i128(@usual.least) * @usual_boxes()
+  for entry in @special { total += entry.limit.least }
+  total
+}
+
+// How many items the boxes can hold together. No box counts for more than all the items.
+pub fn Problem.room(self) -> i128 {
+  var total = i128(@usual.most_of(@items)) * @usual_boxes()
+  for entry in @special { total += entry.limit.most_of(@items) }
+  total
+}
+
+pub fn Problem.is_possible(self) -> Bool { @needed() <= @items <= @room() }
