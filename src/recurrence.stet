@@ -1,0 +1,188 @@
+// Chooses the recurrence for a problem, and splits the problem into smaller ones by it. The count
+// and the explanation both come from this one split, so they can't drift apart.
+import big { Nat }
+import ./problem { Count, Limit, Problem, SpecialBox }
+
+pub type Rule =
+  | impossible
+  | no_items
+  | one_box
+  | product
+  | onto
+  | choose_contents
+  | set_aside
+  | pascal
+  | choose_size
+  | boxes_used
+  | stirling
+  | companions
+  | spare_boxes
+  | partition
+
+// What the ways in one branch have in common.
+pub type Event =
+  | last_item_placed
+  | last_item_alone
+  | last_item_shares
+  | last_item_with(others: Count)
+  | last_box_empty
+  | last_box_used
+  | last_box_holds(size: Count)
+  | box_holds(box: Count, size: Count)
+  | boxes_in_use(boxes: Count)
+  | some_box_empty
+  | no_box_empty
+  | minimums_given
+  | spares_removed
+
+// The event can happen in `choices` ways, and each of them leaves the problem `rest`.
+pub data Branch { event: Event, choices: Nat, rest: Problem }
+
+pub fn rule_for(problem: Problem) -> Rule {
+  if not problem.is_possible() { return :impossible }
+  if problem.items == 0 { return :no_items }
+  if problem.boxes == 1 { return :one_box }
+
+  is_even = problem.special.is_empty()
+  is_free = is_even and problem.usual == Limit {}
+  is_onto = is_even and problem.usual == Limit { least: 1 }
+  match (problem.item_kind, problem.box_kind) {
+    (:distinct, :distinct) if is_free => :product
+    (:distinct, :distinct) if is_onto => :onto
+    (:distinct, :distinct) => :choose_contents
+    (:distinct, :identical) if is_free => :boxes_used
+    (:distinct, :identical) if is_onto => :stirling
+    (:distinct, :identical) => :companions
+    (:identical, _) if problem.needed() > 0 => :set_aside
+    (:identical, :distinct) if is_free => :pascal
+    (:identical, :distinct) => :choose_size
+    (:identical, :identical) if problem.boxes > problem.items => :spare_boxes
+    (:identical, :identical) => :partition
+  }
+}
+
+// The count that a recurrence starts from. A rule with branches adds theirs to this.
+pub table starting_count(rule: Rule) -> u64 {
+  :no_items or :one_box => 1
+  _                     => 0
+}
+
+// Every way of solving the problem is in exactly one branch, and every branch has a way.
+pub fn branches(problem: Problem) -> List<Branch> {
+  var found: List<Branch> = match rule_for(problem) {
+    :impossible | :no_items | :one_box => []
+    :product => [branch(:last_item_placed, without(problem, items: 1), problem.boxes)]
+    :onto => alone_or_sharing(problem, lone_choices: problem.boxes)
+    :stirling => alone_or_sharing(problem, lone_choices: 1)
+    :choose_contents | :choose_size => fill_one_box(problem)
+    :set_aside => [branch(:minimums_given, after_minimums(problem))]
+    :pascal => [
+      branch(:last_box_empty, without(problem, boxes: 1)),
+      branch(:last_box_used, without(problem, items: 1)),
+    ]
+    :boxes_used => by_boxes_used(problem)
+    :companions => by_companions(problem)
+    :spare_boxes => [branch(:spares_removed, Problem { ..problem, boxes: problem.items })]
+    :partition => empty_box_or_none(problem)
+  }
+
+  found.retain(each => each.rest.is_possible())
+  found
+}
+
+fn branch(event: Event, take rest: Problem, choices: Count = 1) -> Branch {
+  Branch { event, choices: Nat.from_u64(u64(choices)), rest }
+}
+
+fn without(problem: Problem, items: Count = 0, boxes: Count = 0) -> Problem {
+  Problem { ..problem, items: problem.items - items, boxes: problem.boxes - boxes }
+}
+
+fn alone_or_sharing(problem: Problem, lone_choices: Count) -> List<Branch> {
+  [
+    branch(:last_item_alone, without(problem, items: 1, boxes: 1), lone_choices),
+    branch(:last_item_shares, without(problem, items: 1), problem.boxes),
+  ]
+}
+
+// Special boxes are filled first, so that what remains is a problem from the textbook.
+fn fill_one_box(problem: Problem) -> List<Branch> {
+  var special = copy problem.special
+  chosen = special.pop()
+  limit = chosen?.limit else problem.usual
+  others = Problem { ..problem, boxes: problem.boxes - 1, special }
+
+  var found = List<Branch>(), choices = Nat.from_u64(1)
+  for size in 0..=limit.most_of(problem.items) {
+    if size >= limit.least {
+      event: Event = if chosen is some(entry) {
+        :box_holds(entry.box, size)
+      } else {
+        :last_box_holds(size)
+      }
+
+      found.push(Branch { event, choices, rest: without(others, items: size) })
+    }
+
+    if problem.item_kind == :distinct { choices = next_binomial(choices, problem.items, size) }
+  }
+
+  found
+}
+
+fn by_companions(problem: Problem) -> List<Branch> {
+  var found = List<Branch>(), choices = Nat.from_u64(1)
+  for others in 0..problem.usual.most_of(problem.items) {
+    if others + 1 >= problem.usual.least {
+      rest = without(problem, items: others + 1, boxes: 1)
+      found.push(Branch { event: :last_item_with(others), choices, rest })
+    }
+
+    choices = next_binomial(choices, problem.items - 1, others)
+  }
+
+  found
+}
+
+// Turns "n choose k" into "n choose k + 1".
+fn next_binomial(binomial: Nat, n: Count, k: Count) -> Nat {
+  product = binomial.mul(Nat.from_u64(u64(n - k)))
+  division = product.div_rem(Nat.from_u64(u64(k + 1))) else panic("k + 1 isn't zero")
+  division.quotient
+}
+
+fn by_boxes_used(problem: Problem) -> List<Branch> {
+  var found = List<Branch>()
+  for boxes in 1..=min(problem.boxes, problem.items) {
+    found.push(branch(:boxes_in_use(boxes), Problem {
+      ..problem,
+      boxes,
+      usual: Limit { least: 1 },
+    }))
+  }
+
+  found
+}
+
+// The limit on what a box can still take, once it has been given its minimum or more.
+fn topping_up(limit: Limit, given: Count) -> Limit {
+  if limit.most is some(most) { Limit { most: most - given } } else { Limit {} }
+}
+
+fn after_minimums(problem: Problem) -> Problem {
+  special = problem.special.map(entry => {
+    SpecialBox { box: entry.box, limit: topping_up(entry.limit, entry.limit.least) }
+  })
+
+  without(problem, items: Int(problem.needed()))
+    .with_limits(topping_up(problem.usual, problem.usual.least), special)
+}
+
+fn empty_box_or_none(problem: Problem) -> List<Branch> {
+  lowered = Problem {
+    ..without(problem, items: problem.boxes),
+    usual: topping_up(problem.usual, 1),
+  }
+
+  [branch(:some_box_empty, without(problem, boxes: 1)), branch(:no_box_empty, lowered)]
+}
