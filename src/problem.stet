@@ -44,6 +44,8 @@ pub fn Problem.with_limits(self, usual: Limit, special: [SpecialBox]) -> Problem
   Problem { ..self, usual, special: special.filter(entry => entry.limit != usual) }
 }
 
+pub fn Problem.has_limits(self) -> Bool { @usual != Limit {} or not @special.is_empty() }
+
 pub fn Problem.usual_boxes(self) -> Int { @boxes - @special.size }
 
 // How many items it takes to give every box its minimum.

@@ -3,21 +3,23 @@
 import big { Nat }
 import ./problem { Count, Limit, Problem, SpecialBox }
 
+// An explanation describes its rules in this order, so each comes before those that finish its
+// work.
 pub type Rule =
   | impossible
-  | no_items
-  | one_box
+  | set_aside
+  | choose_size
+  | choose_contents
+  | boxes_used
+  | spare_boxes
   | product
   | onto
-  | choose_contents
-  | set_aside
   | pascal
-  | choose_size
-  | boxes_used
   | stirling
   | companions
-  | spare_boxes
   | partition
+  | one_box
+  | no_items
 
 // What the ways in one branch have in common.
 pub type Event =
@@ -43,9 +45,8 @@ pub fn rule_for(problem: Problem) -> Rule {
   if problem.items == 0 { return :no_items }
   if problem.boxes == 1 { return :one_box }
 
-  is_even = problem.special.is_empty()
-  is_free = is_even and problem.usual == Limit {}
-  is_onto = is_even and problem.usual == Limit { least: 1 }
+  is_free = not problem.has_limits()
+  is_onto = problem.special.is_empty() and problem.usual == Limit { least: 1 }
   match (problem.item_kind, problem.box_kind) {
     (:distinct, :distinct) if is_free => :product
     (:distinct, :distinct) if is_onto => :onto

@@ -1,0 +1,187 @@
+// Explains a solution in order: the answer, then the method, then the working.
+import big { Nat }
+import ./method
+import ./problem { Limit, Problem }
+import ./recurrence { Event, Rule }
+import ./solver { Solution, Step, Term }
+import ./speech { label, number, ways }
+
+pub type Detail = main_step | every_step
+
+// The main step reads out this many possibilities. If several more follow, it gives their total.
+const spoken_possibilities = 5
+
+pub fn explain(solution: Solution, detail: Detail, say: fn([Text])) {
+  say(speech.answer(solution.count))
+  say(method_lines(solution))
+  match detail {
+    :main_step => say(main_step_lines(solution))
+    :every_step => {
+      say(["The working has {speech.counted(solution.counts.size, "step", "steps")}."])
+      for index, problem in solution.counts.keys() {
+        say(["Step {label(index)}."])
+        say(step_lines(solution.step(problem), detail))
+      }
+    }
+  }
+
+  say(["So the answer is {ways(solution.count)}."])
+}
+
+fn method_lines(solution: Solution) -> List<Text> {
+  var used = Set<Rule>()
+  for problem, _ in solution.counts { used.add(recurrence.rule_for(problem)) }
+
+  var lines: List<Text> = ["Here is the method."]
+  for rule in Rule.all {
+    if used.has(rule) { lines.append(method.describe(rule)) }
+  }
+
+  if solution.counts.size > 1 and solution.problem.has_limits() {
+    lines.push("Skip any possibility that would break a limit.")
+  }
+
+  lines
+}
+
+fn main_step_lines(solution: Solution) -> List<Text> {
+  var step = solution.step(solution.problem)
+  var lines: List<Text> = ["Here is the main step."]
+  lines.append(step_lines(step, :main_step))
+
+  // These rules only restate the problem, so the recurrence itself is still to come.
+  while step.rule is :set_aside | :spare_boxes {
+    step = solution.step(step.terms[0].branch.rest)
+    lines.push("Here is where that number comes from.")
+    lines.append(step_lines(step, :main_step))
+  }
+
+  lines
+}
+
+fn step_lines(step: Step, detail: Detail) -> List<Text> {
+  problem = step.problem
+  var lines: List<Text> = ["Consider {in_brief(problem)}."]
+  if not problem.special.is_empty() { lines.append(speech.limits(problem)) }
+
+  lines.append(match step.rule {
+    :impossible => [why_impossible(problem)]
+    :no_items => ["There is nothing to place."]
+    :one_box => ["Everything goes in that box."]
+    else => working_lines(step, detail)
+  })
+
+  lines.push("This step gives {ways(step.count)}.")
+  if detail == :main_step and formula(step) is some(sentence) { lines.push(sentence) }
+  lines
+}
+
+fn in_brief(problem: Problem) -> Text {
+  limits: Text = if not problem.special.is_empty() {
+    "with limits that differ"
+  } else if problem.usual == Limit {} {
+    "with no limits"
+  } else {
+    "with {speech.allowance(problem.usual)} per box"
+  }
+
+  "{speech.items(problem.items)} in {speech.boxes(problem.boxes)}, {limits}"
+}
+
+fn why_impossible(problem: Problem) -> Text {
+  if problem.needed() > problem.items {
+    needed = "{problem.needed()}".with_commas()
+    "There are too few items, because the minimums add up to {needed}."
+  } else {
+    "There are too many items, because there is room for only {Int(problem.room()).with_commas()}."
+  }
+}
+
+fn working_lines(step: Step, detail: Detail) -> List<Text> {
+  if step.terms is [only] { return term_lines(step.problem, only) }
+
+  all = step.terms.size
+  is_shortened = detail == :main_step and all > spoken_possibilities + 1
+  spoken = if is_shortened { spoken_possibilities } else { all }
+  var lines: List<Text> = ["There are {all.with_commas()} possibilities."], total = Nat.zero()
+  for index, term in step.terms[..spoken] {
+    lines.push("Possibility {label(index)}.")
+    lines.append(term_lines(step.problem, term))
+    if index > 0 { lines.push(running_total(total, term.ways)) }
+    total = total.add(term.ways)
+  }
+
+  if is_shortened {
+    others = step.count.checked_sub(total) else panic("a step's count is the sum of its terms")
+    lines.push("The other {(all - spoken).with_commas()} possibilities follow the same pattern.")
+    lines.push("Together they have {ways(others)}.")
+    lines.push(running_total(total, others))
+  }
+
+  lines
+}
+
+// A running total spares the listener from holding a list of numbers in mind.
+fn running_total(before: Nat, added: Nat) -> Text {
+  "Add to the total so far. {number(before)} plus {number(added)} is {number(before.add(added))}."
+}
+
+fn term_lines(problem: Problem, term: Term) -> List<Text> {
+  branch = term.branch
+  has_choice = branch.choices.to_u64() != 1
+  var lines: List<Text> = [event_sentence(branch.event)]
+  if has_choice {
+    lines.push(choice_sentence(problem, branch.event, branch.choices))
+  }
+
+  lines.push("That leaves {in_brief(branch.rest)}.")
+  lines.push("That simpler problem has {ways(term.rest_count)}.")
+  if has_choice {
+    lines.push("{number(branch.choices)} times {number(term.rest_count)} is {number(term.ways)}.")
+  }
+
+  lines
+}
+
+fn event_sentence(event: Event) -> Text {
+  match event {
+    :last_item_placed => "Place the last item."
+    :last_item_alone | :last_item_with(0) => "The last item is alone in its box."
+    :last_item_shares => "The last item shares its box."
+    :last_item_with(others) =>
+      "The last item has {speech.counted(others, "companion", "companions")}."
+    :last_box_empty | :last_box_holds(0) => "The last box is empty."
+    :last_box_used => "The last box is not empty, so remove one item from it."
+    :last_box_holds(size) => "The last box gets {speech.items(size)}."
+    :box_holds(box, size) => "Box {label(box)} gets {speech.items(size)}."
+    :boxes_in_use(boxes) => "The items use exactly {speech.boxes(boxes)}."
+    :some_box_empty => "Some box is empty, so remove it."
+    :no_box_empty => "No box is empty, so remove one item from each."
+    :minimums_given => "Give each box its minimum."
+    :spares_removed => "Remove the spare boxes."
+  }
+}
+
+fn choice_sentence(problem: Problem, event: Event, choices: Nat) -> Text {
+  match event {
+    :last_item_placed | :last_item_alone | :last_item_shares =>
+      "There are {number(choices)} choices for its box."
+    :last_item_with(others) =>
+      "The number of choices is {choose(problem.items - 1, others)}, which is {number(choices)}."
+    :last_box_holds(size) | :box_holds(_, size) =>
+      "The number of choices is {choose(problem.items, size)}, which is {number(choices)}."
+    else => panic("every other event happens in just one way")
+  }
+}
+
+fn choose(from: Int, chosen: Int) -> Text { "{from.with_commas()} choose {chosen.with_commas()}" }
+
+// The textbook's closed form, where there is a short one.
+fn formula(step: Step) -> Text? {
+  Problem { items, boxes, .. } = step.problem
+  match step.rule {
+    :product => "As a formula, that is {boxes.with_commas()} to the power {items.with_commas()}."
+    :pascal => "By the stars and bars formula, that is {choose(items + boxes - 1, boxes - 1)}."
+    else => none
+  }
+}
