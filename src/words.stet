@@ -15,6 +15,8 @@ pub fn Words.new(sentence: Str) -> Words {
 
 pub fn Words.is_done(self) -> Bool { @at >= @all.size }
 
+pub fn Words.mentions(self, choices: [Str]) -> Bool { @all.any(word => choices.has(word)) }
+
 // Moves past the next word if it's one of these.
 pub fn Words.accept(edit self, choices: [Str]) -> Bool {
   word = @all.get(@at) else return false
