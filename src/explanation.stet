@@ -68,7 +68,8 @@ fn step_lines(step: Step, detail: Detail) -> List<Text> {
     :impossible => [why_impossible(problem)]
     :no_items => ["There is nothing to place."]
     :one_box => ["Everything goes in that box."]
-    else => working_lines(step, detail)
+    :product | :set_aside | :spare_boxes => term_lines(problem, step.terms[0])
+    else => possibility_lines(step, detail)
   })
 
   lines.push("This step gives {ways(step.count)}.")
@@ -97,15 +98,19 @@ fn why_impossible(problem: Problem) -> Text {
   }
 }
 
-fn working_lines(step: Step, detail: Detail) -> List<Text> {
-  if step.terms is [only] { return term_lines(step.problem, only) }
-
+fn possibility_lines(step: Step, detail: Detail) -> List<Text> {
   all = step.terms.size
   is_shortened = detail == :main_step and all > spoken_possibilities + 1
   spoken = if is_shortened { spoken_possibilities } else { all }
-  var lines: List<Text> = ["There are {all.with_commas()} possibilities."], total = Nat.zero()
+  opening: Text = if all == 1 {
+    "There is only one possibility."
+  } else {
+    "There are {all.with_commas()} possibilities."
+  }
+
+  var lines: List<Text> = [opening], total = Nat.zero()
   for index, term in step.terms[..spoken] {
-    lines.push("Possibility {label(index)}.")
+    if all > 1 { lines.push("Possibility {label(index)}.") }
     lines.append(term_lines(step.problem, term))
     if index > 0 { lines.push(running_total(total, term.ways)) }
     total = total.add(term.ways)

@@ -126,3 +126,14 @@ test "an impossible problem says why" {
   expect heard(plain(7, :identical, 3, :identical, most: 2), :main_step)
     .has("There are too many items, because there is room for only 6.")
 }
+
+test "a step says so when the limits leave it one possibility" {
+  expect heard(plain(2, :distinct, 2, :identical, least: 1), :main_step)
+    .has("There is only one possibility.")
+}
+
+test "limits aren't said to differ once only one box is left" {
+  special = [model.special_box(0, most: 2), model.special_box(1, most: 1)]
+  expect heard(plain(2, :identical, 2, :distinct).with_limits(Limit {}, special), :main_step)
+    .has("That leaves 2 items in 1 box, with at most 2 items per box.")
+}

@@ -111,7 +111,8 @@ fn fill_one_box(problem: Problem) -> List<Branch> {
   var special = copy problem.special
   chosen = special.pop()
   limit = chosen?.limit else problem.usual
-  others = Problem { ..problem, boxes: problem.boxes - 1, special }
+  others =
+    Problem { ..problem, boxes: problem.boxes - 1, special: [] }.with_limits(problem.usual, special)
 
   var found = List<Branch>(), choices = Nat.from_u64(1)
   for size in 0..=limit.most_of(problem.items) {
