@@ -18,13 +18,10 @@ pub data Problem {
   box_kind: Kind,
   usual: Limit = Limit {},  // The limit of every box that isn't special.
   special: List<SpecialBox> = [],
-} where box_kind == :distinct or special.is_empty(), are_in_order(special, boxes)
-
-fn are_in_order(special: [SpecialBox], boxes: Count) -> Bool {
-  every i in 0..special.size {
-    special[i].box < boxes and (i == 0 or special[i - 1].box < special[i].box)
-  }
 }
+  where box_kind == :distinct or special.is_empty(),
+    every entry in special { entry.box < boxes },
+    every i in 1..special.size { special[i - 1].box < special[i].box }
 
 pub fn Limit.allows(self, size: Int) -> Bool { @least <= size <= (@most else size) }
 
