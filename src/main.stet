@@ -3,6 +3,8 @@
 // The only module that reads arguments or prints.
 import io
 import ./explanation
+import ./listing
+import ./listing_speech
 import ./problem { Problem }
 import ./request { Task }
 import ./solver
@@ -31,6 +33,8 @@ fn work(problem: Problem, task: Task) -> u8 {
   solution = solver.solve(problem)
   match task {
     :explain(detail) => explanation.explain(solution, detail, lines => say(lines))
+    :list(wanted) =>
+      listing_speech.speak(solution, listing.list(solution, wanted), lines => say(lines))
   }
 
   0

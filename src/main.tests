@@ -44,6 +44,16 @@ test "steps works up from the simplest problem" with scenarios {
   })
 }
 
+test "list stops after 50 cases unless it's asked for more" with scenarios {
+  with_tool(() => {
+    asked = "list 4 distinct items into 3 distinct boxes"
+    expect run_command(asked).stdout.contains("\nThat is only 50 cases out of 81.\n")
+    expect run_command("{asked} first 81").stdout.ends_with("That is the end of the full list.\n")
+    expect run_command("{asked} first 0").exit_code == 2
+    expect run_command("{asked} first 5 at most 2").exit_code == 2
+  })
+}
+
 test "a large problem comes with a warning" with scenarios {
   with_tool(() => {
     expect run_command("solve 2000 identical 2 distinct boxes").stdout.contains("press Control C.")

@@ -1,10 +1,15 @@
 // The whole command line: a command word, a problem, and anything else that the command needs.
 import ./explanation { Detail }
-import ./problem { Problem }
+import ./problem { Count, Problem }
 import ./reader
-import ./words { Words }
+import ./words { Refusal, Words }
 
-pub type Task = explain(Detail)
+// How many cases are listed unless the student says. That's a few minutes of listening.
+const usual_cases = 50
+
+type Command = solve | steps | list
+
+pub type Task = explain(Detail) | list(wanted: Count)
 
 pub type Request = help | work(Problem, Task)
 
@@ -13,6 +18,7 @@ pub const help = """
   Type the word counting, then a command word, then your problem.
   The command word solve gives the answer, the method and the main step.
   The command word steps gives every step of the working, from the simplest up.
+  The command word list reads out the cases, one on each line.
   Here is an example.
   Type counting solve 5 identical items into 3 distinct boxes.
   Say distinct if they can be told apart, and identical if they cannot.
@@ -20,6 +26,7 @@ pub const help = """
   A box may be empty, unless you set a limit.
   To limit every box, add words such as at least 1, at most 4, or exactly 2.
   After those, you can limit a single box with words such as box 2 at most 3.
+  A list stops after {usual_cases} cases, unless you end with words such as first 200.
   You may type numbers in Western digits or in Arabic Indic digits.
   """
 
@@ -27,17 +34,37 @@ pub fn parse(sentence: Str) -> Request {
   var input = Words(sentence)
   if input.is_done() or input.mentions(["help", "--help", "-h"]) { return :help }
 
-  request: Request = if input.accept(["solve"]) {
-    :work(reader.read_problem(edit input), :explain(:main_step))
-  } else if input.accept(["steps"]) {
-    :work(reader.read_problem(edit input), :explain(:every_step))
-  } else {
-    fail input.expected("the command word solve or steps")
+  command = read_command(edit input)
+  stated = reader.read_problem(edit input)
+  task: Task = match command {
+    :solve => :explain(:main_step)
+    :steps => :explain(:every_step)
+    :list => :list(read_wanted(edit input))
   }
 
   if not input.is_done() {
     fail input.expected("a limit such as at most 2, or nothing more")
   }
 
-  request
+  :work(stated, task)
+}
+
+fn read_command(edit input: Words) -> Command {
+  for command in Command.all {
+    if input.accept([command.name]) { return command }
+  }
+
+  fail input.expected("the command word solve, steps or list")
+}
+
+fn read_wanted(edit input: Words) -> Count {
+  if not input.accept(["first"]) { return usual_cases }
+
+  wanted = input.count("the number of cases")
+  if wanted == 0 {
+    fail Refusal { lines: ["The number of cases must be at least 1."] }
+  }
+
+  if not input.is_done() { fail input.expected("nothing after the number of cases") }
+  wanted
 }

@@ -24,3 +24,8 @@ expect 0 'So the answer is 150 ways.' steps 5 distinct items into 3 distinct box
 # The partitions of 1,000.
 expect 0 'The answer is 24,061,467,864,032,622,473,692,149,727,991 ways.' \
   solve 1000 identical items into 1000 identical boxes
+
+# The tenth Bell number, counted again by other tools.
+expect 0 'The answer is 115,975 ways.' list 10 distinct items into 10 identical boxes first 200000
+test "$(grep -c '^Case ' out)" -eq 115975
+test "$(grep '^Case ' out | cut -d. -f2- | LC_ALL=C sort -u | wc -l)" -eq 115975

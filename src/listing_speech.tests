@@ -1,0 +1,48 @@
+import ./listener
+import ./model { plain }
+
+fn heard(stated: Problem, wanted: problem.Count) -> List<Text> {
+  solution = solver.solve(stated)
+  var lines = List<Text>()
+  speak(solution, listing.list(solution, wanted), more => lines.extend(more))
+  lines
+}
+
+test "a full listing has one case for each way, and no two sound the same" {
+  for small in model.small_problems(5, 3) {
+    lines = heard(small, 1_000)
+    listener.expect_speakable(lines)
+
+    spoken = lines.filter(line => line.starts_with("Case "))
+    different = Set.of(spoken.map(line => "{line.cut('.').1 else ""}"))
+    expect spoken.size == different.size and spoken.size == model.all_ways(small).size
+  }
+}
+
+test "identical boxes aren't given numbers" {
+  expect heard(plain(3, :distinct, 3, :identical), 5) == [
+    "The answer is 5 ways.",
+    "Here is the full list, with 5 cases.",
+    "Case 1. One box holds items 1, 2 and 3. The other 2 boxes are empty.",
+    "Case 2. One box holds items 1 and 2. Another holds item 3. The other box is empty.",
+    "Case 3. One box holds items 1 and 3. Another holds item 2. The other box is empty.",
+    "Case 4. One box holds item 1. Another holds items 2 and 3. The other box is empty.",
+    "Case 5. One box holds item 1. Another holds item 2. Another holds item 3.",
+    "That is the end of the full list.",
+  ]
+}
+
+test "a partial listing says so at its start and its end" {
+  expect heard(plain(3, :identical, 2, :distinct, least: 1), 1) == [
+    "The answer is 2 ways.",
+    "Here is a partial list, with 1 case.",
+    "Case 1. Box 1 holds 2 items. Box 2 holds 1 item.",
+    "That is only 1 case out of 2.",
+    "To hear more, end your request with the word first and the number of cases you want.",
+  ]
+}
+
+test "a crowded box takes several short sentences" {
+  expect heard(plain(10, :distinct, 1, :distinct), 1)[2]
+    == "Case 1. Box 1 holds items 1, 2, 3, 4, 5, 6, 7 and 8. It also holds items 9 and 10."
+}
