@@ -1,0 +1,56 @@
+// Judges a student's answer, and looks for altered assumptions that reproduce a wrong one.
+import big { Nat }
+import ./problem { Problem }
+import ./slip { Slip }
+import ./solver { Solution }
+
+// `altered` is the solution of the problem that these slips lead to.
+pub data Suggestion { slips: List<Slip>, altered: Solution }
+
+pub type Verdict = right | wrong(List<Suggestion>)
+
+pub fn judge(solution: Solution, answer: Nat) -> Verdict {
+  claim (result is :right) == (answer.value() == solution.count.value())
+  claim if result is :wrong(suggestions) {
+    every suggestion in suggestions { suggestion.altered.count.value() == answer.value() }
+  }
+
+  if answer.compare(solution.count) == 0 { return :right }
+
+  // The more slips are combined, the likelier a match is to be chance. So pairs are a last resort.
+  found = suggest(solution.problem, single_slips(), answer)
+  :wrong(if found.is_empty() { suggest(solution.problem, slip_pairs(), answer) } else { found })
+}
+
+fn single_slips() -> List<List<Slip>> { Slip.all.map(only => List.filled(1, only)) }
+
+fn slip_pairs() -> List<List<Slip>> {
+  var pairs = List<List<Slip>>()
+  for index, first in Slip.all {
+    for second in Slip.all[index + 1..] {
+      if first.topic != second.topic { pairs.push([first, second]) }
+    }
+  }
+
+  pairs
+}
+
+fn suggest(stated: Problem, candidates: [List<Slip>], answer: Nat) -> List<Suggestion> {
+  claim every suggestion in result { suggestion.altered.count.value() == answer.value() }
+
+  // The number comes from the very slips that the student is told about.
+  claim every suggestion in result {
+    slip.apply_all(stated, suggestion.slips) == suggestion.altered.problem
+  }
+
+  var found = List<Suggestion>()
+  for slips in candidates {
+    guess = slip.apply_all(stated, slips) else continue
+    if found.any(earlier => earlier.altered.problem == guess) { continue }
+
+    altered = solver.solve_up_to(guess, answer) else continue
+    if altered.count.compare(answer) == 0 { found.push(Suggestion { slips, altered }) }
+  }
+
+  found
+}

@@ -1,0 +1,64 @@
+import ./model { plain, special_box }
+
+fn suggestions(stated: Problem, answer: Size) -> List<Suggestion> {
+  :wrong(found) = judge(solver.solve(stated), Nat.from_u64(u64(answer))) else panic("it's right")
+  found
+}
+
+fn suggests(stated: Problem, answer: Size, slips: [Slip]) -> Bool {
+  suggestions(stated, answer).any(suggestion => suggestion.slips == slips)
+}
+
+test "each slip is found from a number that was worked out by hand" {
+  shares = plain(6, :identical, 3, :distinct)
+  expect suggests(shares, 729, [:item_kind])
+  expect suggests(shares, 7, [:box_kind])
+  expect suggests(shares, 56, [:swapped_numbers])
+  expect suggests(shares, 10, [:none_empty])
+  expect suggests(plain(3, :distinct, 5, :distinct), 60, [:one_per_box])
+  expect suggests(plain(6, :distinct, 3, :distinct), 90, [:equal_shares])
+
+  at_least_two = plain(10, :identical, 3, :distinct, least: 2)
+  expect suggests(at_least_two, 66, [:no_minimum])
+  expect suggests(at_least_two, 36, [:lower_minimum])
+  expect suggests(at_least_two, 3, [:higher_minimum])
+  expect suggests(at_least_two, 45, [:limit_on_one_box])
+
+  at_most_four = plain(8, :identical, 3, :distinct, most: 4)
+  expect suggests(at_most_four, 45, [:no_maximum])
+  expect suggests(at_most_four, 3, [:lower_maximum])
+  expect suggests(at_most_four, 27, [:higher_maximum])
+
+  first_has_two = shares.with_limits(problem.Limit {}, [special_box(0, least: 2)])
+  expect suggests(first_has_two, 1, [:limit_on_every_box])
+  expect suggests(first_has_two, 18, [:reversed_limits])
+}
+
+test "two slips are suggested only if no single one will do" {
+  onto = plain(5, :distinct, 3, :distinct, least: 1)
+  expect suggestions(onto, 243).map(each => each.slips) == [[:no_minimum]]
+  expect suggestions(onto, 21).map(each => each.slips) == [[:item_kind, :no_minimum]]
+}
+
+test "a number that is merely close gets no suggestion" {
+  expect suggestions(plain(6, :identical, 3, :distinct), each(728, 730)).is_empty()
+}
+
+test "trying everything confirms each verdict and each suggestion" {
+  for small in model.small_problems(4, 3) {
+    right = model.all_ways(small).size
+    for answer in [0, 1, 3, 6, right, right + 1] {
+      match judge(solver.solve(small), Nat.from_u64(u64(answer))) {
+        :right => expect answer == right
+        :wrong(found) => {
+          expect answer != right
+          expect found.all(each => model.all_ways(each.altered.problem).size == answer)
+        }
+      }
+    }
+  }
+}
+
+test "limits at the end of their range can't be pushed past it" {
+  expect suggests(plain(2, :identical, 2, :distinct, 1 << 48, 1 << 48), 3, [:no_minimum])
+}

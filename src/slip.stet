@@ -1,0 +1,118 @@
+// The assumptions that a student may have got wrong, and the problem that each one leads to.
+import ./problem { Count, Kind, Limit, Problem, SpecialBox }
+
+// Two slips on one topic would contradict each other, so they're never tried together.
+pub type Topic = numbers | items | boxes | minimum | maximum | direction | scope
+
+// Slips are applied in this order. Boxes can become identical only once their limits are alike, so
+// that slip comes last.
+pub table Slip       | topic: Topic {
+  item_kind          | :items
+  no_minimum         | :minimum
+  no_maximum         | :maximum
+  lower_minimum      | :minimum
+  higher_maximum     | :maximum
+  higher_minimum     | :minimum
+  lower_maximum      | :maximum
+  none_empty         | :minimum
+  one_per_box        | :maximum
+  reversed_limits    | :direction
+  limit_on_every_box | :scope
+  swapped_numbers    | :numbers
+  limit_on_one_box   | :scope
+  equal_shares       | :scope
+  box_kind           | :boxes
+}
+
+// Returns none if one of the slips makes no sense for the problem, or would change nothing.
+pub fn apply_all(stated: Problem, slips: [Slip]) -> Problem? {
+  var altered = stated
+  for slip in slips {
+    next = try slip.apply(altered)
+    if next == altered { return none }
+    altered = next
+  }
+
+  altered
+}
+
+fn Slip.apply(self, stated: Problem) -> Problem? {
+  are_alike = stated.special.is_empty()
+  match self {
+    :item_kind => Problem { ..stated, item_kind: opposite(stated.item_kind) }
+    :box_kind if are_alike => Problem { ..stated, box_kind: opposite(stated.box_kind), special: [] }
+    :swapped_numbers if are_alike => Problem {
+      ..stated,
+      items: stated.boxes,
+      boxes: stated.items,
+      special: [],
+    }
+    :limit_on_every_box if stated.special.size == 1 =>
+      stated.with_limits(stated.special[0].limit, [])
+    :limit_on_one_box if are_alike and stated.box_kind == :distinct and stated.boxes > 1 =>
+      stated.with_limits(Limit {}, [SpecialBox { box: 0, limit: stated.usual }])
+    :equal_shares if stated.boxes > 1 and stated.items % stated.boxes == 0 => {
+      share = stated.items / stated.boxes
+      stated.with_limits(Limit { least: share, most: share }, [])
+    }
+    :box_kind | :swapped_numbers | :limit_on_every_box | :limit_on_one_box | :equal_shares => none
+    else => @apply_to_limits(stated)
+  }
+}
+
+fn opposite(kind: Kind) -> Kind {
+  if kind == :distinct { :identical } else { :distinct }
+}
+
+fn Slip.apply_to_limits(self, stated: Problem) -> Problem? {
+  var special = List<SpecialBox>()
+  for entry in stated.special {
+    special.push(SpecialBox { box: entry.box, limit: try @apply_to_limit(entry.limit) })
+  }
+
+  stated.with_limits(try @apply_to_limit(stated.usual), special)
+}
+
+fn Slip.apply_to_limit(self, limit: Limit) -> Limit? {
+  least = limit.least
+  match (self, limit.most) {
+    (:no_minimum, most) => Limit { most }
+    (:no_maximum, _) => Limit { least }
+    (:lower_minimum, most) if least > 0 => between(least - 1, most)
+    (:higher_minimum, most) if least > 0 => between(try Count.of(least + 1), most)
+    (:lower_maximum, some(most)) => between(least, try Count.of(most - 1))
+    (:higher_maximum, some(most)) => between(least, try Count.of(most + 1))
+    (:none_empty, most) => between(max(least, 1), most)
+    (:one_per_box, _) => between(least, limit.most_of(1))
+    (:reversed_limits, none) if least > 0 => Limit { most: least }
+    (:reversed_limits, some(most)) if least == 0 => Limit { least: most }
+    else => limit
+  }
+}
+
+fn between(least: Count, most: Count?) -> Limit? {
+  if least <= (most else least) { Limit { least, most } } else { none }
+}
+
+// Finishes the sentence "You may have".
+pub fn Slip.phrase(self, stated: Problem) -> Text {
+  match self {
+    :item_kind =>
+      "treated the items as {opposite(stated.item_kind).name}, but they are {stated.item_kind.name}"
+    :box_kind =>
+      "treated the boxes as {opposite(stated.box_kind).name}, but they are {stated.box_kind.name}"
+    :swapped_numbers => "swapped the number of items with the number of boxes"
+    :no_minimum => "left out the minimum, and allowed empty boxes"
+    :no_maximum => "left out the maximum"
+    :lower_minimum => "let a box hold one item fewer than its minimum"
+    :higher_maximum => "let a box hold one item more than its maximum"
+    :higher_minimum => "thought that a box cannot hold exactly its minimum"
+    :lower_maximum => "thought that a box cannot hold exactly its maximum"
+    :none_empty => "assumed that no box can be empty"
+    :one_per_box => "assumed that no box can hold more than one item"
+    :reversed_limits => "mixed up the words at least and at most"
+    :limit_on_every_box => "applied one box's limit to every box"
+    :limit_on_one_box => "applied the limit to only one box"
+    :equal_shares => "assumed that every box gets the same number of items"
+  }
+}
