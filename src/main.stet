@@ -2,6 +2,8 @@
 //
 // The only module that reads arguments or prints.
 import io
+import ./diagnosis
+import ./diagnosis_speech
 import ./explanation
 import ./listing
 import ./listing_speech
@@ -10,6 +12,7 @@ import ./request { Task }
 import ./solver
 import ./speech
 
+const wrong_answer: u8 = 1
 const not_understood: u8 = 2
 
 fn say(lines: [Text]) {
@@ -18,14 +21,16 @@ fn say(lines: [Text]) {
 
 // Without a word of warning, a long silence sounds just like a fault. Each threshold is where the
 // slowest recurrences begin to take about a second.
-fn may_be_slow(problem: Problem) -> Bool {
+fn may_be_slow(problem: Problem, task: Task) -> Bool {
+  // A check also tries the problem with its two numbers swapped.
+  items = if task is :check(_) { max(problem.items, problem.boxes) } else { problem.items }
   steps = i128(problem.items) * problem.boxes
-  steps > 500_000 or steps * problem.items > 5_000_000
+  steps > 500_000 or steps * items > 5_000_000
 }
 
 fn work(problem: Problem, task: Task) -> u8 {
   say(speech.statement(problem))
-  if may_be_slow(problem) {
+  if may_be_slow(problem, task) {
     say(["This problem is large, so it may take a while.", "To stop, press Control C."])
     _ = Stdout.flush()
   }
@@ -35,6 +40,11 @@ fn work(problem: Problem, task: Task) -> u8 {
     :explain(detail) => explanation.explain(solution, detail, lines => say(lines))
     :list(wanted) =>
       listing_speech.speak(solution, listing.list(solution, wanted), lines => say(lines))
+    :check(answer) => {
+      verdict = diagnosis.judge(solution, answer)
+      say(diagnosis_speech.speak(solution, answer, verdict))
+      if verdict is not :right { return wrong_answer }
+    }
   }
 
   0

@@ -54,6 +54,57 @@ test "list stops after 50 cases unless it's asked for more" with scenarios {
   })
 }
 
+test "check gives a verdict, and a cause only if one fits" with scenarios {
+  with_tool(() => {
+    asked = "check 5 identical items into 3 distinct boxes"
+    expect run_command("{asked} answer ٢١") == CommandResult {
+      stdout: """
+        The problem is to put 5 identical items into 3 distinct boxes.
+        Each box holds any number of items, or none.
+        Your answer of 21 is correct.
+
+        """,
+    }
+
+    expect run_command("{asked} answer 243") == CommandResult {
+      exit_code: 1,
+      stdout: """
+        The problem is to put 5 identical items into 3 distinct boxes.
+        Each box holds any number of items, or none.
+        Your answer of 243 is too high.
+        The answer is 21 ways.
+        I found 1 possible cause.
+        You may have treated the items as distinct, but they are identical.
+        In that version, you put 5 distinct items into 3 distinct boxes.
+        Each box holds any number of items, or none.
+        That version has 243 ways, which is exactly your number.
+        Numbers can match by chance, so take this as a clue.
+        To hear the right method, use the command word solve.
+
+        """,
+    }
+
+    unexplained = run_command("{asked} answer 20")
+    expect unexplained.exit_code == 1 and not unexplained.stdout.contains("You may")
+    expect unexplained.stdout.contains("too low.\nThe answer is 21 ways.\nNone of the altered")
+  })
+}
+
+test "an answer goes at the end of a check, and nowhere else" with scenarios {
+  with_tool(() => {
+    stated = "5 identical items into 3 distinct boxes"
+    for arguments in [
+      "check {stated}",
+      "check {stated} answer 6 at least 1",
+      "solve {stated} answer 6",
+    ] {
+      refused = run_command(arguments)
+      expect refused.exit_code == 2 and refused.stdout == ""
+      expect_speakable(refused.stderr)
+    }
+  })
+}
+
 test "a large problem comes with a warning" with scenarios {
   with_tool(() => {
     expect run_command("solve 2000 identical 2 distinct boxes").stdout.contains("press Control C.")

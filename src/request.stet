@@ -1,4 +1,5 @@
 // The whole command line: a command word, a problem, and anything else that the command needs.
+import big { Nat }
 import ./explanation { Detail }
 import ./problem { Count, Problem }
 import ./reader
@@ -7,9 +8,9 @@ import ./words { Refusal, Words }
 // How many cases are listed unless the student says. That's a few minutes of listening.
 const usual_cases = 50
 
-type Command = solve | steps | list
+type Command = solve | steps | list | check
 
-pub type Task = explain(Detail) | list(wanted: Count)
+pub type Task = explain(Detail) | list(wanted: Count) | check(answer: Nat)
 
 pub type Request = help | work(Problem, Task)
 
@@ -19,6 +20,7 @@ pub const help = """
   The command word solve gives the answer, the method and the main step.
   The command word steps gives every step of the working, from the simplest up.
   The command word list reads out the cases, one on each line.
+  The command word check tests your own answer, and looks for the cause of a wrong one.
   Here is an example.
   Type counting solve 5 identical items into 3 distinct boxes.
   Say distinct if they can be told apart, and identical if they cannot.
@@ -27,6 +29,7 @@ pub const help = """
   To limit every box, add words such as at least 1, at most 4, or exactly 2.
   After those, you can limit a single box with words such as box 2 at most 3.
   A list stops after {usual_cases} cases, unless you end with words such as first 200.
+  For check, end with the word answer and your number, such as answer 243.
   You may type numbers in Western digits or in Arabic Indic digits.
   """
 
@@ -40,6 +43,17 @@ pub fn parse(sentence: Str) -> Request {
     :solve => :explain(:main_step)
     :steps => :explain(:every_step)
     :list => :list(read_wanted(edit input))
+    :check => :check(read_answer(edit input))
+  }
+
+  // This is what's left when the student recalls a check, and changes only its command word.
+  if input.accept(["answer"]) {
+    fail Refusal {
+      lines: [
+        "Only the command word check takes an answer.",
+        "Leave out the word answer and your number.",
+      ],
+    }
   }
 
   if not input.is_done() {
@@ -54,7 +68,7 @@ fn read_command(edit input: Words) -> Command {
     if input.accept([command.name]) { return command }
   }
 
-  fail input.expected("the command word solve, steps or list")
+  fail input.expected("the command word solve, steps, list or check")
 }
 
 fn read_wanted(edit input: Words) -> Count {
@@ -67,4 +81,14 @@ fn read_wanted(edit input: Words) -> Count {
 
   if not input.is_done() { fail input.expected("nothing after the number of cases") }
   wanted
+}
+
+fn read_answer(edit input: Words) -> Nat {
+  if not input.accept(["answer"]) {
+    fail input.expected("a limit, or the word answer and then your number")
+  }
+
+  answer = input.number("your answer")
+  if not input.is_done() { fail input.expected("nothing after your answer") }
+  answer
 }

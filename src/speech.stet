@@ -42,14 +42,17 @@ pub fn limits(problem: Problem) -> List<Text> {
   lines
 }
 
-// Reads the problem back, so that the student can hear whether it was understood.
-pub fn statement(problem: Problem) -> List<Text> {
+pub fn items_into_boxes(problem: Problem) -> Text {
   item_kind = problem.item_kind.name
   box_kind = problem.box_kind.name
   all_items = counted(problem.items, "{item_kind} item", "{item_kind} items")
   all_boxes = counted(problem.boxes, "{box_kind} box", "{box_kind} boxes")
+  "{all_items} into {all_boxes}"
+}
 
-  var lines: List<Text> = ["The problem is to put {all_items} into {all_boxes}."]
+// Reads the problem back, so that the student can hear whether it was understood.
+pub fn statement(problem: Problem) -> List<Text> {
+  var lines: List<Text> = ["The problem is to put {items_into_boxes(problem)}."]
   lines.append(limits(problem))
   lines
 }

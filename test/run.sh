@@ -20,6 +20,9 @@ expect 2 'The request ends too soon.' solve 5
 expect 2 'I did not understand word 2.' solve "$(printf '\377')"
 expect 0 'The answer is 6 ways.' solve ٥ identical items into ٣ distinct boxes at least ١
 expect 0 'So the answer is 150 ways.' steps 5 distinct items into 3 distinct boxes at least 1
+expect 0 'Your answer of 21 is correct.' check 5 identical items into 3 distinct boxes answer 21
+expect 1 'You may have treated the boxes as identical, but they are distinct.' \
+  check 52 distinct items into 4 distinct boxes exactly 13 answer 2235197406895366368301560000
 
 # The partitions of 1,000.
 expect 0 'The answer is 24,061,467,864,032,622,473,692,149,727,991 ways.' \

@@ -1,0 +1,43 @@
+// Tells the student the verdict, and where the reasoning may have gone astray.
+import big { Nat }
+import ./diagnosis { Suggestion, Verdict }
+import ./problem { Problem }
+import ./solver { Solution }
+import ./speech { number }
+
+pub fn speak(solution: Solution, answer: Nat, verdict: Verdict) -> List<Text> {
+  :wrong(suggestions) = verdict else return ["Your answer of {number(answer)} is correct."]
+
+  direction = if answer.compare(solution.count) > 0 { "high" } else { "low" }
+  var lines: List<Text> = ["Your answer of {number(answer)} is too {direction}."]
+  lines.append(speech.answer(solution.count))
+  if suggestions.is_empty() {
+    lines.push("None of the altered assumptions that I tried gives your number.")
+    lines.push("To compare your working with mine, use the command word steps.")
+    return lines
+  }
+
+  causes = speech.counted(suggestions.size, "possible cause", "possible causes")
+  lines.push("I found {causes}.")
+  for index, suggestion in suggestions {
+    if suggestions.size > 1 { lines.push("Cause {speech.label(index)}.") }
+    lines.append(describe(solution.problem, suggestion))
+  }
+
+  lines.push("Numbers can match by chance, so take this as a clue.")
+  lines.push("To hear the right method, use the command word solve.")
+  lines
+}
+
+fn describe(stated: Problem, suggestion: Suggestion) -> List<Text> {
+  var lines = List<Text>()
+  for index, slip in suggestion.slips {
+    lines.push("You may {if index == 0 { "have" } else { "also have" }} {slip.phrase(stated)}.")
+  }
+
+  altered = suggestion.altered
+  lines.push("In that version, you put {speech.items_into_boxes(altered.problem)}.")
+  lines.append(speech.limits(altered.problem))
+  lines.push("That version has {speech.ways(altered.count)}, which is exactly your number.")
+  lines
+}
