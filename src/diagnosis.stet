@@ -15,6 +15,13 @@ pub fn judge(solution: Solution, answer: Nat) -> Verdict {
     every suggestion in suggestions { suggestion.altered.count.value() == answer.value() }
   }
 
+  // That number comes from the very slips that the student is told about.
+  claim if result is :wrong(suggestions) {
+    every suggestion in suggestions {
+      slip.apply_all(solution.problem, suggestion.slips) == suggestion.altered.problem
+    }
+  }
+
   if answer.compare(solution.count) == 0 { return :right }
 
   // The more slips are combined, the likelier a match is to be chance. So pairs are a last resort.
@@ -37,8 +44,6 @@ fn slip_pairs() -> List<List<Slip>> {
 
 fn suggest(stated: Problem, candidates: [List<Slip>], answer: Nat) -> List<Suggestion> {
   claim every suggestion in result { suggestion.altered.count.value() == answer.value() }
-
-  // The number comes from the very slips that the student is told about.
   claim every suggestion in result {
     slip.apply_all(stated, suggestion.slips) == suggestion.altered.problem
   }
