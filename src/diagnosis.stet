@@ -1,6 +1,7 @@
 // Judges a student's answer, and looks for altered assumptions that reproduce a wrong one.
 import big { Nat }
 import ./problem { Problem }
+import ./recurrence
 import ./slip { Slip }
 import ./solver { Solution }
 
@@ -51,6 +52,7 @@ fn suggest(stated: Problem, candidates: [List<Slip>], answer: Nat) -> List<Sugge
   var found = List<Suggestion>()
   for slips in candidates {
     guess = slip.apply_all(stated, slips) else continue
+    if not is_affordable(stated, guess) { continue }
     if found.any(earlier => earlier.altered.problem == guess) { continue }
 
     altered = solver.solve_up_to(guess, answer) else continue
@@ -58,4 +60,11 @@ fn suggest(stated: Problem, candidates: [List<Slip>], answer: Nat) -> List<Sugge
   }
 
   found
+}
+
+// Three keys in four billion hash buckets are counted at once. With identical keys, or with the two
+// numbers swapped, the count would use up the machine's memory before the verdict was spoken.
+fn is_affordable(stated: Problem, guess: Problem) -> Bool {
+  guess.items <= max(stated.items, 1_000)
+    and recurrence.estimated_steps(guess) <= max(recurrence.estimated_steps(stated), 1_000_000)
 }

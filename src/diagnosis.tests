@@ -62,3 +62,10 @@ test "trying everything confirms each verdict and each suggestion" {
 test "limits at the end of their range can't be pushed past it" {
   expect suggests(plain(2, :identical, 2, :distinct, 1 << 48, 1 << 48), 3, [:no_minimum])
 }
+
+test "a few items in billions of boxes are diagnosed at once" {
+  buckets = 4_000_000_000
+  expect suggests(plain(1, :distinct, buckets, :distinct), 1, [:box_kind])
+  expect suggestions(plain(3, :distinct, buckets, :distinct), 12_345).is_empty()
+  expect suggestions(plain(3, :distinct, buckets, :distinct), buckets).is_empty()
+}

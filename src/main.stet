@@ -8,6 +8,7 @@ import ./explanation
 import ./listing
 import ./listing_speech
 import ./problem { Problem }
+import ./recurrence
 import ./request { Task }
 import ./solver
 import ./speech
@@ -21,16 +22,14 @@ fn say(lines: [Text]) {
 
 // Without a word of warning, a long silence sounds just like a fault. Each threshold is where the
 // slowest recurrences begin to take about a second.
-fn may_be_slow(problem: Problem, task: Task) -> Bool {
-  // A check also tries the problem with its two numbers swapped.
-  items = if task is :check(_) { max(problem.items, problem.boxes) } else { problem.items }
-  steps = i128(problem.items) * problem.boxes
-  steps > 500_000 or steps * items > 5_000_000
+fn may_be_slow(problem: Problem) -> Bool {
+  steps = recurrence.estimated_steps(problem)
+  steps > 500_000 or steps * problem.items > 5_000_000
 }
 
 fn work(problem: Problem, task: Task) -> u8 {
   say(speech.statement(problem))
-  if may_be_slow(problem, task) {
+  if may_be_slow(problem) {
     say(["This problem is large, so it may take a while.", "To stop, press Control C."])
     _ = Stdout.flush()
   }

@@ -62,6 +62,16 @@ pub fn rule_for(problem: Problem) -> Rule {
   }
 }
 
+// Roughly how many smaller problems have to be counted.
+pub fn estimated_steps(problem: Problem) -> i128 {
+  match rule_for(problem) {
+    :impossible | :no_items | :one_box => 1
+    :product => problem.items
+    _ if problem.box_kind == :identical => i128(problem.items) * min(problem.boxes, problem.items)
+    else => i128(problem.items) * problem.boxes
+  }
+}
+
 // The count that a recurrence starts from. A rule with branches adds theirs to this.
 pub table starting_count(rule: Rule) -> u64 {
   :no_items or :one_box => 1
