@@ -16,3 +16,19 @@
    the same. A partial listing is never called full.
 5. A misunderstanding is suggested only if it gives my number exactly.
 6. A right answer is never called wrong, and a wrong one is never called right.
+
+## Other rules
+- The order of items inside a box never matters.
+- Zero items and zero boxes are allowed. Placing no items is 1 way, unless a box has a minimum.
+- Limits that the items can't meet give 0 ways, with the reason. A minimum above its maximum, or a
+  bound that's given twice, is refused.
+- A single box's minimum or maximum replaces the general one, and the box keeps the other bound.
+- A number of items, boxes or cases, or a limit, is at most 2 to the power 48. An answer has no limit.
+- `different` and `distinguishable` mean distinct, and `indistinguishable` means identical. `with`,
+  `and` and `holds` may join limits. Any other unexpected word is refused.
+- If its main step has more than six possibilities, `solve` reads five and totals the others.
+- `check` gives the right count after a wrong answer.
+- `check` suggests every single altered assumption that fits, or if none does, every pair. Where
+  two lead to the same problem, it names the first.
+- `check` doesn't try an altered problem that is both larger than the stated one and large in itself:
+  over 1,000 items, or over about a million steps.
