@@ -29,19 +29,24 @@ pub fn explain(solution: Solution, detail: Detail, say: fn([Text])) {
 }
 
 fn method_lines(solution: Solution) -> List<Text> {
-  var used = Set<Rule>()
-  for problem, _ in solution.counts { used.add(recurrence.rule_for(problem)) }
+  var used = Set<Rule>(), may_skip = false
+  for problem, _ in solution.counts {
+    rule = recurrence.rule_for(problem)
+    used.add(rule)
+    if has_possibilities(rule) and problem.has_limits() { may_skip = true }
+  }
 
   var lines: List<Text> = ["Here is the method."]
   for rule in Rule.all {
-    if used.has(rule) { lines.append(method.describe(rule)) }
+    if used.has(rule) { lines.append(method.describe(rule, solution.problem)) }
   }
 
-  if solution.counts.size > 1 and solution.problem.has_limits() {
-    lines.push("Skip any possibility that would break a limit.")
-  }
-
+  if may_skip { lines.push("Skip any possibility that would break a limit.") }
   lines
+}
+
+fn has_possibilities(rule: Rule) -> Bool {
+  rule is not :impossible | :no_items | :one_box | :product | :set_aside | :spare_boxes
 }
 
 fn main_step_lines(solution: Solution) -> List<Text> {

@@ -1,14 +1,24 @@
 // Each recurrence in words, with one short sentence on each line.
+import ./problem { Problem }
 import ./recurrence { Rule }
 
-pub fn describe(rule: Rule) -> List<Text> {
+const maximum_drops = "Any maximum drops by what its box was given."
+const maximum_is_lowered = "Removing those items lowers the maximum by one."
+
+pub fn describe(rule: Rule, stated: Problem) -> List<Text> {
+  sentences(rule).filter(line => {
+    stated.has_maximum() or (line != maximum_drops and line != maximum_is_lowered)
+  })
+}
+
+fn sentences(rule: Rule) -> List<Text> {
   match rule {
     :impossible => ["Check whether the items can fit the boxes at all."]
     :set_aside => [
       "First give each box its minimum.",
       "The items are identical, so there is only one way to do that.",
+      maximum_drops,
       "Then share out the items that are left.",
-      "Any maximum drops by what its box was given.",
     ]
     :choose_size => [
       "While some box has a limit, fill the boxes one at a time.",
@@ -29,10 +39,6 @@ pub fn describe(rule: Rule) -> List<Text> {
       "Try each number of boxes that could be in use.",
       "For each number, count the ways with none of those boxes empty.",
       "Add those counts.",
-    ]
-    :spare_boxes => [
-      "When there are more boxes than items, the spare boxes must stay empty.",
-      "The boxes are identical, so removing the spares does not change the count.",
     ]
     :product => [
       "With no limits, use the product rule.",
@@ -74,8 +80,12 @@ pub fn describe(rule: Rule) -> List<Text> {
       "Either some box is empty, or no box is.",
       "If some box is empty, remove one empty box and count again.",
       "If no box is empty, remove one item from every box and count again.",
-      "Removing those items lowers any maximum by one.",
+      maximum_is_lowered,
       "Add the two counts.",
+    ]
+    :spare_boxes => [
+      "When there are more boxes than items, the spare boxes must stay empty.",
+      "The boxes are identical, so removing the spares does not change the count.",
     ]
     :one_box => ["With only one box, all the items go in it, and that is 1 way."]
     :no_items => ["With no items to place, there is nothing to choose, and that is 1 way."]

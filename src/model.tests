@@ -61,6 +61,13 @@ pub fn small_problems(max_items: Count, max_boxes: Count) -> List<Problem> {
   problems
 }
 
+// Those of the small problems that the reader can give: a box is special only if it stands out.
+pub fn small_requests(max_items: Count, max_boxes: Count) -> List<Problem> {
+  small_problems(max_items, max_boxes).filter(small => {
+    small.special.all(entry => small.boxes > 1 and entry.limit != small.usual)
+  })
+}
+
 // The items in each box.
 pub type Picture = List<List<Int>>
 
@@ -70,10 +77,14 @@ pub fn blurred(problem: Problem, picture: Picture) -> Picture {
   if problem.box_kind == :distinct { seen } else { seen.sorted() }
 }
 
-fn keeps_limits(problem: Problem, picture: Picture) -> Bool {
+pub fn limits_by_box(problem: Problem) -> List<Limit> {
   var limits = List.filled(problem.boxes, problem.usual)
   for entry in problem.special { limits[entry.box] = entry.limit }
-  for box, limit in limits {
+  limits
+}
+
+fn keeps_limits(problem: Problem, picture: Picture) -> Bool {
+  for box, limit in limits_by_box(problem) {
     if picture[box].size < limit.least { return false }
     if limit.most is some(most) and picture[box].size > most { return false }
   }

@@ -43,6 +43,11 @@ pub fn Problem.with_limits(self, usual: Limit, special: [SpecialBox]) -> Problem
 
 pub fn Problem.has_limits(self) -> Bool { @usual != Limit {} or not @special.is_empty() }
 
+pub fn Problem.has_maximum(self) -> Bool {
+  (@usual_boxes() > 0 and @usual.most is not none)
+    or @special.any(entry => entry.limit.most is not none)
+}
+
 pub fn Problem.usual_boxes(self) -> Int { @boxes - @special.size }
 
 // How many items it takes to give every box its minimum.

@@ -11,13 +11,13 @@ pub type Rule =
   | choose_size
   | choose_contents
   | boxes_used
-  | spare_boxes
   | product
   | onto
   | pascal
   | stirling
   | companions
   | partition
+  | spare_boxes
   | one_box
   | no_items
 
