@@ -120,19 +120,9 @@ fn Placing.advance(edit self) -> Bool {
   false
 }
 
-// The items in each box. Identical items are numbered too, in the order of their boxes.
-pub fn contents(problem: Problem, case: [Int]) -> List<List<Int>> {
-  var boxes = List.filled(problem.boxes, List<Int>())
-  match problem.item_kind {
-    :distinct => for item, box in case { boxes[box].push(item) }
-    :identical => {
-      var placed = 0
-      for box, size in case {
-        boxes[box] = List.filled_by(size, i => placed + i)
-        placed += size
-      }
-    }
-  }
-
+// The distinct items in each box, up to the last box that is used.
+pub fn groups(case: [Int]) -> List<List<Int>> {
+  var boxes = List.filled((case.max() else -1) + 1, List<Int>())
+  for item, box in case { boxes[box].push(item) }
   boxes
 }

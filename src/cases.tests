@@ -1,5 +1,13 @@
 import ./model { plain }
 
+fn contents(stated: Problem, case: Case) -> model.Picture {
+  if stated.item_kind == :identical { return case.map(size => List.filled(size, 0)) }
+
+  var picture = groups(case)
+  picture.grow_to(stated.boxes, [])
+  picture
+}
+
 test "the cases are just those that trying everything finds, once each" {
   for small in model.small_problems(6, 4) {
     pictures = first_cases(small, 10_000).map(case => model.blurred(small, contents(small, case)))

@@ -5,7 +5,19 @@ import ./solver { Solution }
 
 part listing_lemmas
 
+// A case of identical items may leave off empty boxes at its end, since there can be billions.
 pub data Listing { cases: List<Case>, is_full: Bool }
+
+// A listed case with those boxes put back.
+pub spec fn in_full(problem: Problem, case: [Int]) -> [Int] {
+  if problem.item_kind == :identical { case + zeros(problem.boxes - case.size) } else { case }
+}
+
+pub spec fn zeros(size: Int) -> [Int] {
+  claim result.size == max(size, 0), result.sum() == 0, every zero in result { zero == 0 }
+
+  if size <= 0 { [] } else { zeros(size - 1) + [0] }
+}
 
 // Every item is in a box, and every box is within its limit.
 pub spec fn is_way(problem: Problem, case: [Int]) -> Bool {
@@ -42,25 +54,42 @@ pub spec fn have_same_groups(a: [Int], b: [Int]) -> Bool {
 
 // Lists every case, or just the first `wanted` if there are more.
 pub fn list(solution: Solution, wanted: Count) -> Listing {
+  spec problem = solution.problem
   claim result.is_full == (solution.count.value() <= wanted)
   claim result.cases.size == min(solution.count.value(), wanted)
-  claim every case in result.cases { is_way(solution.problem, case) }
+  claim every case in result.cases { is_way(problem, in_full(problem, case)) }
   claim every i in 0..result.cases.size {
     every j in 0..i {
-      not are_same(solution.problem, result.cases[i], result.cases[j])
+      not are_same(problem, in_full(problem, result.cases[i]), in_full(problem, result.cases[j]))
     }
   }
 
   // One case more than is wanted shows whether the cases end where the count says they do.
-  var found = cases.first_cases(solution.problem, wanted + 1)
   count = solution.count.to_integer().to_int()
   expected = min(count else (wanted + 1), wanted + 1)
+  narrow = within_reach(solution.problem, expected)
+  var found = cases.first_cases(narrow, wanted + 1)
   if found.size != expected { panic("the listing disagrees with the count") }
 
   is_full = found.size <= wanted
   found.truncate(wanted)
-  check_cases(solution.problem, found)
+  check_cases(narrow, found)
+  proof cases_widen(narrow, problem, found)
   Listing { cases: found, is_full }
+}
+
+// Drops the last boxes, if they're sure to be empty in this many of the first cases. Beyond the
+// special boxes and one box for each item, every further distinct box gives at least one more case.
+fn within_reach(problem: Problem, case_count: Size) -> Problem {
+  claim is_narrowing(result, problem)
+
+  if problem.usual.least > 0 { return problem }
+  reach = match problem.box_kind {
+    :identical => problem.items
+    :distinct => (problem.special.last()?.box else 0) + 1 + problem.items + case_count
+  }
+
+  Problem { ..problem, boxes: min(problem.boxes, reach) }
 }
 
 fn check_cases(problem: Problem, found: [Case]) {

@@ -25,3 +25,13 @@ test "the checks reject cases that are wrong" {
 
   expect has_repeat([[0, 1], [1, 0], [0, 1]]) and not has_repeat([[0, 1], [1, 0]])
 }
+
+test "leaving out boxes that are out of reach changes none of the first cases" {
+  wanted = each(1, 2, 4)
+  for small in model.small_problems(3, 12) {
+    listed = list(solver.solve(small), wanted).cases
+    size = if small.item_kind == :identical { small.boxes } else { small.items }
+    expect listed.map(case => case + List.filled(size - case.size, 0))
+      == cases.first_cases(small, wanted)
+  }
+}

@@ -32,21 +32,17 @@ pub fn speak(solution: Solution, listed: Listing, say: fn([Text])) {
 
 fn describe(problem: Problem, case: [Int]) -> List<Text> {
   var sentences = List<Text>(), used = 0
-  for box, items in cases.contents(problem, case) {
-    if items.is_empty() { continue }
-
-    subject: Text = match problem.box_kind {
-      :distinct => "Box {label(box)}"
-      :identical if used == 0 => "One box"
-      :identical => "Another"
+  match problem.item_kind {
+    :identical => for box, size in case {
+      if size == 0 { continue }
+      sentences.push("{name_box(problem, box, used)} holds {speech.items(size)}.")
+      used += 1
     }
-
-    match problem.item_kind {
-      :identical => sentences.push("{subject} holds {speech.items(items.size)}.")
-      :distinct => sentences.append(name_items(subject, items))
+    :distinct => for box, items in cases.groups(case) {
+      if items.is_empty() { continue }
+      sentences.append(name_items(name_box(problem, box, used), items))
+      used += 1
     }
-
-    used += 1
   }
 
   empty = problem.boxes - used
@@ -59,6 +55,14 @@ fn describe(problem: Problem, case: [Int]) -> List<Text> {
   }
 
   sentences
+}
+
+fn name_box(problem: Problem, box: Int, named_before: Int) -> Text {
+  match problem.box_kind {
+    :distinct => "Box {label(box)}"
+    :identical if named_before == 0 => "One box"
+    :identical => "Another"
+  }
 }
 
 fn name_items(subject: Str, items: [Int]) -> List<Text> {

@@ -46,3 +46,26 @@ test "a crowded box takes several short sentences" {
   expect heard(plain(10, :distinct, 1, :distinct), 1)[2]
     == "Case 1. Box 1 holds items 1, 2, 3, 4, 5, 6, 7 and 8. It also holds items 9 and 10."
 }
+
+test "billions of empty boxes cost nothing" {
+  billions = 4_000_000_000
+  expect heard(plain(3, :identical, billions, :identical), 50)[1..] == [
+    "Here is the full list, with 3 cases.",
+    "Case 1. One box holds 3 items. The other 3,999,999,999 boxes are empty.",
+    "Case 2. One box holds 2 items. Another holds 1 item. The other 3,999,999,998 boxes are empty.",
+    "Case 3. One box holds 1 item. Another holds 1 item. Another holds 1 item. The other 3,999,999,997 boxes are empty.",
+    "That is the end of the full list.",
+  ]
+
+  expect heard(plain(3, :distinct, billions, :identical), 50)[1]
+    == "Here is the full list, with 5 cases."
+  expect heard(plain(2, :distinct, billions, :distinct), 50)[52]
+    == "Case 50. Box 1 holds item 1. Box 50 holds item 2. The other 3,999,999,998 boxes are empty."
+  expect heard(plain(0, :identical, billions, :distinct), billions)[2]
+    == "Case 1. Nothing is placed."
+}
+
+test "billions of identical items in a box cost nothing" {
+  expect heard(plain(4_000_000_000, :identical, 1, :distinct), 50)[2]
+    == "Case 1. Box 1 holds 4,000,000,000 items."
+}

@@ -32,3 +32,6 @@ expect 0 'The answer is 24,061,467,864,032,622,473,692,149,727,991 ways.' \
 expect 0 'The answer is 115,975 ways.' list 10 distinct items into 10 identical boxes first 200000
 test "$(grep -c '^Case ' out)" -eq 115975
 test "$(grep '^Case ' out | cut -d. -f2- | LC_ALL=C sort -u | wc -l)" -eq 115975
+
+expect 0 'Here is the full list, with 3 cases.' \
+  list 3 identical items into 281474976710656 identical boxes
