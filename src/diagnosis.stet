@@ -30,6 +30,13 @@ pub fn judge(solution: Solution, answer: Nat) -> Verdict {
   :wrong(if found.is_empty() { suggest(solution.problem, slip_pairs(), answer) } else { found })
 }
 
+// Every altered problem that `judge` may count.
+pub fn all_guesses(stated: Problem) -> List<Problem> {
+  (single_slips() + slip_pairs())
+    .filter_map(slips => slip.apply_all(stated, slips))
+    .filter(guess => is_affordable(stated, guess))
+}
+
 fn single_slips() -> List<List<Slip>> { Slip.all.map(only => List.filled(1, only)) }
 
 fn slip_pairs() -> List<List<Slip>> {

@@ -65,8 +65,7 @@ pub fn list(solution: Solution, wanted: Count) -> Listing {
   }
 
   // One case more than is wanted shows whether the cases end where the count says they do.
-  count = solution.count.to_integer().to_int()
-  expected = min(count else (wanted + 1), wanted + 1)
+  expected = count_up_to(solution, wanted + 1)
   narrow = within_reach(solution.problem, expected)
   var found = cases.first_cases(narrow, wanted + 1)
   if found.size != expected { panic("the listing disagrees with the count") }
@@ -76,6 +75,18 @@ pub fn list(solution: Solution, wanted: Count) -> Listing {
   check_cases(narrow, found)
   proof cases_widen(narrow, problem, found)
   Listing { cases: found, is_full }
+}
+
+// Roughly how much work `list` does. It's a float, since it can outgrow 128 bits.
+pub fn estimated_steps(solution: Solution, wanted: Count) -> F64 {
+  case_count = count_up_to(solution, wanted + 1)
+  narrow = within_reach(solution.problem, case_count)
+  per_box = 5 + if narrow.item_kind == :distinct { narrow.items } else { 0 }
+  F64(case_count) * F64(narrow.boxes + 5) * F64(per_box)
+}
+
+fn count_up_to(solution: Solution, most: Size) -> Size {
+  min(solution.count.to_integer().to_int() else most, most)
 }
 
 // Drops the last boxes, if they're sure to be empty in this many of the first cases. Beyond the

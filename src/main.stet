@@ -4,11 +4,11 @@
 import io
 import ./diagnosis
 import ./diagnosis_speech
+import ./effort
 import ./explanation
 import ./listing
 import ./listing_speech
 import ./problem { Problem }
-import ./recurrence
 import ./request { Task }
 import ./solver
 import ./speech
@@ -20,21 +20,19 @@ fn say(lines: [Text]) {
   for line in lines { Console.print(line) }
 }
 
-// Without a word of warning, a long silence sounds just like a fault. Each threshold is where the
-// slowest recurrences begin to take about a second.
-fn may_be_slow(problem: Problem) -> Bool {
-  steps = recurrence.estimated_steps(problem)
-  steps > 500_000 or steps * problem.items > 5_000_000
+fn warn() {
+  say(["This problem is large, so it may take a while.", "To stop, press Control C."])
+  _ = Stdout.flush()
 }
 
 fn work(problem: Problem, task: Task) -> u8 {
   say(speech.statement(problem))
-  if may_be_slow(problem) {
-    say(["This problem is large, so it may take a while.", "To stop, press Control C."])
-    _ = Stdout.flush()
-  }
+  is_slow_to_count = effort.count_may_be_slow(problem)
+  if is_slow_to_count { warn() }
 
   solution = solver.solve(problem)
+  if not is_slow_to_count and effort.task_may_be_slow(solution, task) { warn() }
+
   match task {
     :explain(detail) => explanation.explain(solution, detail, lines => say(lines))
     :list(wanted) =>

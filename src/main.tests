@@ -111,6 +111,15 @@ test "a large problem comes with a warning" with scenarios {
   })
 }
 
+test "a check of large altered problems comes with one warning" with scenarios {
+  with_tool(() => {
+    for limit in ["", "at least 2000"] {
+      asked = "check 2000 identical 2 distinct boxes {limit} answer 7"
+      expect run_command(asked).stdout.count("press Control C.") == 1
+    }
+  })
+}
+
 test "help is speakable too" with scenarios {
   with_tool(() => {
     for arguments in ["", "help", "--help", "solve -h"] {

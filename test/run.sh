@@ -35,3 +35,22 @@ test "$(grep '^Case ' out | cut -d. -f2- | LC_ALL=C sort -u | wc -l)" -eq 115975
 
 expect 0 'Here is the full list, with 3 cases.' \
   list 3 identical items into 281474976710656 identical boxes
+
+# A warning has to come through a pipe before the slow work. That work is stopped once it has.
+expect_warning() {
+  rm -f pipe
+  mkfifo pipe
+  timeout 10 "$PROGRAM" "$@" > pipe &
+  third_line=$(sed -n '3{p;q;}' pipe)
+  kill $! 2> /dev/null || true
+  wait $! 2> /dev/null || true
+  if [ "$third_line" != 'This problem is large, so it may take a while.' ]; then
+    echo "$*: expected a warning, but got '$third_line'"
+    exit 1
+  fi
+}
+
+expect_warning solve 5000 distinct items into 10 distinct boxes at least 2
+expect_warning list 1000 distinct items into 1000000 distinct boxes first 20000
+expect_warning check 5000 identical items into 50 distinct boxes at least 2000 \
+  answer "$(printf '1%0300d' 0)"

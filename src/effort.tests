@@ -1,0 +1,20 @@
+// Whether a request's count is quick, and what follows it isn't.
+fn is_slow_after_count(sentence: Str) -> Bool {
+  :work(stated, task) = request.parse(sentence) else panic("nothing asked for help")
+  expect not count_may_be_slow(stated)
+  task_may_be_slow(solver.solve(stated), task)
+}
+
+test is_slow_after_count {
+  "list 30 distinct 2 distinct boxes first 1000000000"                      => true
+  "list 1 distinct 4000000000 distinct boxes first 100000"                  => true
+  "list 2000 distinct 281474976710656 distinct boxes first 281474976710656" => true
+  "list 30 distinct 2 distinct boxes"                                       => false
+  "list 3 distinct 2 distinct boxes first 1000000000"                       => false
+  "list 3 identical 4000000000 identical boxes"                             => false
+  "check 2000 identical 5 distinct boxes at least 2000 answer 7"            => true
+  "check 2000 identical 5 distinct boxes at least 2000 answer 0"            => false
+  "check 52 distinct 4 distinct boxes exactly 13 answer 7"                  => false
+  "check 23 distinct 365 distinct boxes answer 7"                           => false
+  "check 3 distinct 4000000000 distinct boxes answer 7"                     => false
+}
