@@ -1,5 +1,7 @@
 import ./listener
-import ./model
+import ./model { Meaning }
+import ./problem { Limit }
+import ./slip
 import ./solver
 
 test "every verdict is speakable, and each cause ends with the student's own number" {
@@ -13,4 +15,113 @@ test "every verdict is speakable, and each cause ends with the student's own num
         == lines.count(line => line.starts_with("That version has {given} way"))
     }
   }
+}
+
+// What a box's limit becomes, going by the words of a slip. It's none if they make no sense there.
+fn mistaken_limit(limit: Limit, phrase: Str) -> Limit? {
+  var least: Int = limit.least, most: Int? = limit.most
+  match phrase {
+    "left out the minimum, and allowed empty boxes." => least = 0
+    "left out the maximum." => most = none
+    "let a box hold one item fewer than its minimum." => least = max(least - 1, 0)
+    "let a box hold one item more than its maximum." => most = most.map(size => size + 1)
+    "thought that a box cannot hold exactly its minimum." => if least > 0 { least += 1 }
+    "thought that a box cannot hold exactly its maximum." => most = most.map(size => size - 1)
+    "assumed that no box can be empty." => least = max(least, 1)
+    "assumed that no box can hold more than one item." => most = min(most else 1, 1)
+    "mixed up the words at least and at most." => if (least > 0) == (most is none) {
+      (least, most) = (most else 0, if least > 0 { least } else { none })
+    }
+    else => panic("the listener doesn't know this slip")
+  }
+
+  if least <= (most else least) { Limit { least, most } } else { none }
+}
+
+// What a problem becomes, going by the words of a slip. They don't say which box is "one box".
+fn mistaken(before: Meaning, phrase: Str, one_box: Int) -> Meaning? {
+  var after = before
+  boxes = before.limits.size
+  match phrase {
+    "treated the items as distinct, but they are identical." if before.item_kind == :identical =>
+      after.item_kind = :distinct
+    "treated the items as identical, but they are distinct." if before.item_kind == :distinct =>
+      after.item_kind = :identical
+    "treated the boxes as distinct, but they are identical." if before.box_kind == :identical =>
+      after.box_kind = :distinct
+    "treated the boxes as identical, but they are distinct." if before.box_kind == :distinct =>
+      after.box_kind = :identical
+    "swapped the number of items with the number of boxes." => {
+      after.items = boxes
+      after.limits = List.filled(before.items, before.limits[0])
+    }
+    "applied one box's limit to every box." =>
+      after.limits = List.filled(boxes, try before.limits.get(one_box))
+    "applied the limit to only one box." => for box in 0..boxes {
+      if box != one_box { after.limits[box] = Limit {} }
+    }
+    "assumed that every box gets the same number of items." => {
+      share = before.items / boxes
+      after.limits = List.filled(boxes, Limit { least: share, most: share })
+    }
+    else => for edit limit in after.limits { limit = try mistaken_limit(limit, phrase) }
+  }
+
+  after
+}
+
+fn lead_to(stated: Problem, phrases: [Text], version: Problem, one_box: Int) -> Bool {
+  var altered = model.meaning(stated)
+  for phrase in phrases {
+    altered = mistaken(altered, phrase, one_box) else return false
+  }
+
+  altered == model.meaning(version)
+}
+
+// Checks each cause from its words alone, and returns the slips that were named.
+fn expect_true_causes(stated: Problem, given: Int, lines: [Text]) -> List<Text> {
+  var named = List<Text>(), phrases = List<Text>()
+  for at, line in lines {
+    if (line.strip_prefix("You may have ") else line.strip_prefix("You may also have "))
+        is some(phrase) {
+      phrases.push(phrase)
+    } else if line.starts_with("In that version") {
+      version = listener.problem_in(lines[at..])
+      expect model.all_ways(version).size == given
+      expect any box in 0..stated.boxes { lead_to(stated, phrases, version, box) }
+      named.append(replace(edit phrases, []))
+    }
+  }
+
+  expect phrases == []
+  named
+}
+
+test "the version that is heard has the student's number, and follows from the slips that are heard" {
+  var named = Set<Text>()
+
+  // With no boxes, no limit is heard for a slip to alter.
+  for small in model.small_requests(4, 3).filter(each => each.boxes > 0) {
+    solution = solver.solve(small)
+    right = model.all_ways(small).size
+    for given in Set.of(diagnosis.all_guesses(small).map(guess => model.all_ways(guess).size)) {
+      answer = Nat.from_u64(u64(given))
+      lines = speak(solution, answer, diagnosis.judge(solution, answer))
+      verdict = if given > right {
+        "too high"
+      } else if given < right {
+        "too low"
+      } else {
+        "correct"
+      }
+
+      expect lines[0] == "Your answer of {given} is {verdict}."
+      if given != right { expect lines[1].starts_with("The answer is {right} way") }
+      named.extend(expect_true_causes(small, given, lines))
+    }
+  }
+
+  // Every slip was heard, and the two about kinds were each heard both ways round.
+  expect named.size == slip.Slip.all.size + 2
 }

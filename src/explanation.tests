@@ -1,14 +1,10 @@
-import ./listener
+import ./listener { value }
 import ./model { plain }
 
 fn heard(problem: Problem, detail: Detail) -> List<Text> {
   var lines = List<Text>()
   explain(solver.solve(problem), detail, more => lines.extend(more))
   lines
-}
-
-fn value(word: Str) -> Int {
-  word.replace(",", "").to_int() else panic("expected a number")
 }
 
 fn binomial(n: Int, k: Int) -> Int {

@@ -83,6 +83,14 @@ pub fn limits_by_box(problem: Problem) -> List<Limit> {
   limits
 }
 
+// All that a problem means to a student, however its limits were worded.
+pub data Meaning { items: Int, item_kind: Kind, box_kind: Kind, limits: List<Limit> }
+
+pub fn meaning(problem: Problem) -> Meaning {
+  Problem { items, item_kind, box_kind, .. } = problem
+  Meaning { items, item_kind, box_kind, limits: limits_by_box(problem) }
+}
+
 fn keeps_limits(problem: Problem, picture: Picture) -> Bool {
   for box, limit in limits_by_box(problem) {
     if picture[box].size < limit.least { return false }

@@ -22,6 +22,12 @@ test "every small problem is speakable" {
   for small in model.small_problems(2, 3) { listener.expect_speakable(statement(small)) }
 }
 
+test "what is read back is the problem that was stated" {
+  for small in model.small_problems(2, 4) {
+    expect model.meaning(listener.problem_in(statement(small))) == model.meaning(small)
+  }
+}
+
 test "a long answer's size comes before its digits" {
   expect answer(Nat.from_u64(1)) == ["The answer is 1 way."]
   expect answer(Nat.from_u64(999_999_999_999_999)) == ["The answer is 999,999,999,999,999 ways."]
