@@ -1,4 +1,4 @@
-import ./listener
+import ./listener { value }
 import ./model { plain }
 
 fn heard(stated: Problem, wanted: problem.Count) -> List<Text> {
@@ -16,6 +16,48 @@ test "a full listing has one case for each way, and no two sound the same" {
     spoken = lines.filter(line => line.starts_with("Case "))
     different = Set.of(spoken.map(line => "{line.cut('.').1 else ""}"))
     expect spoken.size == different.size and spoken.size == model.all_ways(small).size
+  }
+}
+
+// Rebuilds a case from its line. The boxes that are said to be empty have to be just the rest.
+fn picture_in(stated: Problem, line: Str) -> model.Picture {
+  var picture = List.filled(stated.boxes, List<Int>()), box = 0, empty = 0
+  for sentence in line.split_text(". ").list()[1..] {
+    (subject, contents) = sentence.cut_text(" holds ")
+    match (listener.words_of(subject), stated.box_kind) {
+      (["Box", number], :distinct) => box = value(number) - 1
+      (["One", "box"], :identical) => box = 0
+      (["Another"], :identical) => box += 1
+      (["It", "also"], _) => {}
+      (["Nothing", "is", "placed"], _) => empty = stated.boxes
+      (["The", "other", "box", "is", "empty"], _) => empty = 1
+      (["The", "other", number, "boxes", "are", "empty"], _) => empty = value(number)
+      else => panic("the listener doesn't know this sentence")
+    }
+
+    if contents is some(words) {
+      picture[box].append(items_in(stated, listener.words_of(words)))
+    }
+  }
+
+  expect picture.count(items => items.is_empty()) == empty
+  model.blurred(stated, picture)
+}
+
+fn items_in(stated: Problem, words: [Str]) -> List<Int> {
+  match stated.item_kind {
+    :identical => List.filled(value(words[0]), 0)
+    :distinct => words[1..].filter(word => word != "and").map(word => value(word) - 1)
+  }
+}
+
+test "the cases that are heard are just those that trying everything finds" {
+  crowded = [plain(10, :distinct, 2, :identical), plain(10, :identical, 2, :distinct)]
+  for stated in model.small_problems(5, 3) + crowded {
+    spoken = heard(stated, 1_000).filter(line => line.starts_with("Case "))
+    expect every index, line in spoken { line.starts_with("Case {index + 1}. ") }
+    expect spoken.map(line => picture_in(stated, line)).sorted()
+      == model.all_ways(stated).keys().sorted()
   }
 }
 
