@@ -1,9 +1,10 @@
 // Lists a problem's cases, and checks them against the count before anyone hears them.
 import ./cases { Case }
-import ./problem { Count, Limit, Problem }
+import ./problem { Count, Problem }
 import ./solver { Solution }
+import ./ways { are_same, is_way }
 
-part listing_lemmas
+part lemmas/empty_boxes
 
 // A case of identical items may leave off empty boxes at its end, since there can be billions.
 pub data Listing { cases: List<Case>, is_full: Bool }
@@ -17,39 +18,6 @@ pub spec fn zeros(size: Int) -> [Int] {
   claim result.size == max(size, 0), result.sum() == 0, every zero in result { zero == 0 }
 
   if size <= 0 { [] } else { zeros(size - 1) + [0] }
-}
-
-// Every item is in a box, and every box is within its limit.
-pub spec fn is_way(problem: Problem, case: [Int]) -> Bool {
-  match problem.item_kind {
-    :identical => case.size == problem.boxes
-      and case.sum() == problem.items
-      and every box, size in case { is_within(problem.limit_of(box), size) }
-    :distinct => case.size == problem.items
-      and every box in case { 0 <= box < problem.boxes }
-      and every box in 0..problem.boxes {
-        is_within(problem.limit_of(box), case.count(used => used == box))
-      }
-  }
-}
-
-pub spec fn is_within(limit: Limit, size: Int) -> Bool {
-  size >= limit.least and if limit.most is some(most) { size <= most } else { true }
-}
-
-// Moving identical boxes around doesn't make a new case.
-pub spec fn are_same(problem: Problem, a: [Int], b: [Int]) -> Bool {
-  match (problem.item_kind, problem.box_kind) {
-    (_, :distinct) => a == b
-    (:identical, :identical) => is_permutation(a, b)
-    (:distinct, :identical) => have_same_groups(a, b)
-  }
-}
-
-pub spec fn have_same_groups(a: [Int], b: [Int]) -> Bool {
-  a.size == b.size and every i in 0..a.size {
-    every j in 0..a.size { (a[i] == a[j]) == (b[i] == b[j]) }
-  }
 }
 
 // Lists every case, or just the first `wanted` if there are more.
@@ -116,11 +84,13 @@ fn check_cases(problem: Problem, found: [Case]) {
   prove every i in 0..found.size {
     every j in 0..i { not are_same(problem, found[i], found[j]) }
   } by {
-    standard_is_unique(problem, found[i], found[j])
+    ways.standard_is_unique(problem, found[i], found[j])
   }
 }
 
 fn fits(problem: Problem, case: [Int]) -> Bool {
+  claim result == is_way(problem, case)
+
   match problem.item_kind {
     :identical => case.size == problem.boxes
       and case.sum() == problem.items
@@ -135,6 +105,8 @@ fn fits(problem: Problem, case: [Int]) -> Bool {
 
 // Identical boxes have one standard order, so that a case can't appear twice in different orders.
 fn is_standard(problem: Problem, case: [Int]) -> Bool {
+  claim result == ways.in_standard_order(problem, case)
+
   match (problem.item_kind, problem.box_kind) {
     (_, :distinct) => true
     (:identical, :identical) => every box in 1..case.size { case[box - 1] >= case[box] }
