@@ -1,4 +1,5 @@
 // What a student can ask: how many items go into how many boxes, and within which limits.
+import ./ways
 
 // A number of items or boxes. A listed case has an entry for each, and no list can be longer.
 pub type Count = Int where 0 <= it <= 1 << 48
@@ -52,6 +53,8 @@ pub fn Problem.usual_boxes(self) -> Int { @boxes - @special.size }
 
 // How many items it takes to give every box its minimum.
 pub fn Problem.needed(self) -> i128 {
+  claim result == ways.total_minimum(self) by { ways.sum_over_boxes(self, span => span.least) }
+
   var total = i128(@usual.least) * @usual_boxes()
   for entry in @special { total += entry.limit.least }
   total
@@ -59,9 +62,18 @@ pub fn Problem.needed(self) -> i128 {
 
 // How many items the boxes can hold together. No box counts for more than all the items.
 pub fn Problem.room(self) -> i128 {
+  claim result == ways.total_room(self) by {
+    ways.sum_over_boxes(self, span => span.most_of(@items))
+  }
+
   var total = i128(@usual.most_of(@items)) * @usual_boxes()
   for entry in @special { total += entry.limit.most_of(@items) }
   total
 }
 
-pub fn Problem.is_possible(self) -> Bool { @needed() <= @items <= @room() }
+pub fn Problem.is_possible(self) -> Bool {
+  claim result == ways.has_capacity(self)
+  claim result or ways.number_of_ways(self) == 0 by { ways.no_capacity_leaves_no_way(self) }
+
+  @needed() <= @items <= @room()
+}
