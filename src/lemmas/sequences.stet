@@ -102,3 +102,39 @@ proof fn headed_differ(tails: [List<Int>], heads: Int) {
     prove all_differ(added)
   }
 }
+
+proof fn count_by_head(
+  tails: [List<Int>],
+  heads: Int,
+  keep: fn(List<Int>) -> Bool,
+  kept_with: fn(Int) -> Int,
+) {
+  require every head in 0..heads { kept_with(head) == with_head(tails, head).count(keep) }
+  claim with_heads(tails, heads).count(keep) == range_list(0, heads).sum(kept_with)
+
+  if heads > 0 { count_by_head(tails, heads - 1, keep, kept_with) }
+}
+
+proof fn count_by_tail(
+  tails: [List<Int>],
+  head: Int,
+  keep: fn(List<Int>) -> Bool,
+  keep_tail: fn(List<Int>) -> Bool,
+) {
+  require every tail in tails { keep([head] + tail) == keep_tail(tail) }
+  claim with_head(tails, head).count(keep) == tails.count(keep_tail)
+}
+
+proof fn count_by_other_test(problem: Problem, keep: fn(List<Int>) -> Bool) {
+  require every case in candidates(problem) {
+    keep(case) == (is_way(problem, case) and in_standard_order(problem, case))
+  }
+
+  claim number_of_ways(problem) == candidates(problem).count(keep)
+
+  count_same(
+    candidates(problem),
+    keep,
+    case => is_way(problem, case) and in_standard_order(problem, case),
+  )
+}
