@@ -1,7 +1,7 @@
 // What "the number of ways" means, with no recurrence in it. Only claims use this module.
 import ./problem { Limit, Problem }
 
-part lemmas/sequences, lemmas/standard_order, lemmas/spans, lemmas/shares
+part lemmas/sequences, lemmas/standard_order, lemmas/spans, lemmas/shares, lemmas/partitions
 
 // Every item is in a box, and every box is within its limit. For distinct items, a case gives the
 // box of each item. For identical items, it gives the number of items in each box.
