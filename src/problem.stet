@@ -35,6 +35,18 @@ pub fn Problem.limit_of(self, box: Int) -> Limit {
 
 // Replaces the limits, and keeps a box special only if its limit really sets it apart.
 pub fn Problem.with_limits(self, usual: Limit, special: [SpecialBox]) -> Problem {
+  claim (result.items, result.item_kind, result.boxes, result.box_kind)
+    == (@items, @item_kind, @boxes, @box_kind)
+  claim if ways.are_in_order(special, @boxes) {
+    every box in 0..@boxes {
+      ways.box_limit(result, box) == ways.limit_among(usual, special, box)
+    }
+  } by {
+    ways.special_boxes_have_their_limits(usual, special, @boxes)
+    ways.special_boxes_have_their_limits(result.usual, result.special, @boxes)
+    ways.special_boxes_can_cover_all(usual, special, @boxes, result.usual)
+  }
+
   if special.first() is some(first) and special.count(s => s.limit == first.limit) == @boxes {
     return Problem { ..self, usual: first.limit, special: [] }
   }

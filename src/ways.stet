@@ -1,5 +1,5 @@
 // What "the number of ways" means, with no recurrence in it. Only claims use this module.
-import ./problem { Limit, Problem }
+import ./problem { Limit, Problem, SpecialBox }
 
 part lemmas/sequences, lemmas/standard_order, lemmas/spans, lemmas/shares, lemmas/partitions
 part lemmas/placings, lemmas/binomials, lemmas/stirling
@@ -18,8 +18,12 @@ pub spec fn is_way(problem: Problem, case: [Int]) -> Bool {
 }
 
 pub spec fn box_limit(problem: Problem, box: Int) -> Limit {
-  at = problem.special.find_where(entry => entry.box == box) else return problem.usual
-  problem.special[at].limit
+  limit_among(problem.usual, problem.special, box)
+}
+
+pub spec fn limit_among(usual: Limit, special: [SpecialBox], box: Int) -> Limit {
+  at = special.find_where(entry => entry.box == box) else return usual
+  special[at].limit
 }
 
 pub spec fn is_within(limit: Limit, size: Int) -> Bool {

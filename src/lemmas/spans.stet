@@ -45,13 +45,39 @@ pub spec fn has_capacity(problem: Problem) -> Bool {
   total_minimum(problem) <= problem.items <= total_room(problem)
 }
 
-pub proof fn special_boxes_have_their_limits(problem: Problem) {
-  spec special = problem.special
+pub spec fn are_in_order(special: [SpecialBox], boxes: Int) -> Bool {
+  every entry in special { entry.box < boxes }
+    and every i in 1..special.size { special[i - 1].box < special[i].box }
+}
+
+pub proof fn special_boxes_have_their_limits(usual: Limit, special: [SpecialBox], boxes: Int) {
+  require are_in_order(special, boxes)
   claim every j in 0..special.size {
     every i in 0..j { special[i].box + (j - i) <= special[j].box }
   }
 
-  claim every entry in special { box_limit(problem, entry.box) == entry.limit }
+  claim every entry in special { limit_among(usual, special, entry.box) == entry.limit }
+}
+
+pub proof fn special_boxes_can_cover_all(
+  usual: Limit,
+  special: [SpecialBox],
+  boxes: Int,
+  limit: Limit,
+) {
+  claim if are_in_order(special, boxes) and special.count(entry => entry.limit == limit) == boxes {
+    every box in 0..boxes { limit_among(usual, special, box) == limit }
+  }
+
+  if are_in_order(special, boxes)
+      and special.count(entry => entry.limit == limit) == boxes
+      and boxes > 0 {
+    special_boxes_have_their_limits(usual, special, boxes)
+    prove special[0].box + special.size - 1 <= special[special.size - 1].box
+    prove every box in 0..boxes { limit_among(usual, special, box) == limit } by {
+      prove special[box].box == box and special[box].limit == limit
+    }
+  }
 }
 
 pub proof fn sum_over_boxes(problem: Problem, f: fn(Span) -> Int) {
@@ -71,7 +97,7 @@ proof fn sum_over_first_boxes(problem: Problem, f: fn(Span) -> Int, boxes: Int, 
       + problem.special[..passed].sum(entry => f(span_of(entry.limit)))
   decreases boxes
 
-  special_boxes_have_their_limits(problem)
+  special_boxes_have_their_limits(problem.usual, problem.special, problem.boxes)
   if passed > 0 and problem.special[passed - 1].box == boxes - 1 {
     sum_over_first_boxes(problem, f, boxes - 1, passed - 1)
   } else if boxes > 0 {
