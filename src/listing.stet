@@ -11,13 +11,7 @@ pub data Listing { cases: List<Case>, is_full: Bool }
 
 // A listed case with those boxes put back.
 pub spec fn in_full(problem: Problem, case: [Int]) -> [Int] {
-  if problem.item_kind == :identical { case + zeros(problem.boxes - case.size) } else { case }
-}
-
-pub spec fn zeros(size: Int) -> [Int] {
-  claim result.size == max(size, 0), result.sum() == 0, every zero in result { zero == 0 }
-
-  if size <= 0 { [] } else { zeros(size - 1) + [0] }
+  if problem.item_kind == :identical { case + ways.zeros(problem.boxes - case.size) } else { case }
 }
 
 // Lists every case, or just the first `wanted` if there are more.

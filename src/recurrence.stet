@@ -2,6 +2,9 @@
 // and the explanation both come from this one split, so they can't drift apart.
 import big { Nat }
 import ./problem { Count, Limit, Problem, SpecialBox }
+import ./ways { Span, boxes_of, number_of_ways, span_of, spans }
+
+part lemmas/rules
 
 // An explanation describes its rules in this order, so each comes before those that finish its
 // work.
@@ -78,9 +81,33 @@ pub table starting_count(rule: Rule) -> u64 {
   _                     => 0
 }
 
+pub spec fn total_ways(found: [Branch]) -> Int {
+  found.sum(each => each.choices.value() * number_of_ways(each.rest))
+}
+
 // Every way of solving the problem is in exactly one branch, and every branch has a way.
 pub fn branches(problem: Problem) -> List<Branch> {
-  var found: List<Branch> = match rule_for(problem) {
+  claim starting_count(rule_for(problem)) + total_ways(result) == number_of_ways(problem)
+
+  var found = split(problem)
+  found.retain(each => each.rest.is_possible())
+  found
+}
+
+fn split(problem: Problem) -> List<Branch> {
+  claim starting_count(rule_for(problem)) + total_ways(result) == number_of_ways(problem) by {
+    match rule_for(problem) {
+      :no_items | :one_box => base_case(problem)
+      :product => product_rule(problem, result[0].rest)
+      :pascal => pascal_rule(problem, result[0].rest, result[1].rest)
+      :spare_boxes => spare_boxes_rule(problem, result[0].rest)
+      :onto | :stirling => alone_or_sharing_rule(problem, result[0].rest, result[1].rest)
+      :partition => partition_rule(problem, result[0].rest, result[1].rest)
+      else => {}
+    }
+  }
+
+  match rule_for(problem) {
     :impossible | :no_items | :one_box => []
     :product => [branch(:last_item_placed, without(problem, items: 1), problem.boxes)]
     :onto => alone_or_sharing(problem, lone_choices: problem.boxes)
@@ -96,9 +123,6 @@ pub fn branches(problem: Problem) -> List<Branch> {
     :spare_boxes => [branch(:spares_removed, Problem { ..problem, boxes: problem.items })]
     :partition => empty_box_or_none(problem)
   }
-
-  found.retain(each => each.rest.is_possible())
-  found
 }
 
 fn branch(event: Event, take rest: Problem, choices: Count = 1) -> Branch {
@@ -118,14 +142,26 @@ fn alone_or_sharing(problem: Problem, lone_choices: Count) -> List<Branch> {
 
 // Special boxes are filled first, so that what remains is a problem from the textbook.
 fn fill_one_box(problem: Problem) -> List<Branch> {
+  spec box = box_to_fill(problem)
+  proved require problem.box_kind == :distinct, problem.boxes > 0
+  claim total_ways(result) == number_of_ways(problem) by { one_box_rule(problem, box) }
+
   var special = copy problem.special
   chosen = special.pop()
   limit = chosen?.limit else problem.usual
   others =
     Problem { ..problem, boxes: problem.boxes - 1, special: [] }.with_limits(problem.usual, special)
 
+  proof ways.special_boxes_have_their_limits(problem.usual, problem.special, problem.boxes)
+  prove ways.are_in_order(special, others.boxes) and limit == ways.box_limit(problem, box)
+  proof other_boxes_keep_their_limits(problem, others)
+
   var found = List<Branch>(), choices = Nat.from_u64(1)
-  for size in 0..=limit.most_of(problem.items) {
+  for size in 0..limit.most_of(problem.items) + 1 {
+    invariant choices.value() == contents_choices(problem, size)
+    invariant total_ways(found)
+      == range_list(0, size).sum(each => ways_with_size(problem, box, each))
+
     if size >= limit.least {
       event: Event = if chosen is some(entry) {
         :box_holds(entry.box, size)
@@ -133,7 +169,10 @@ fn fill_one_box(problem: Problem) -> List<Branch> {
         :last_box_holds(size)
       }
 
-      found.push(Branch { event, choices, rest: without(others, items: size) })
+      rest = without(others, items: size)
+      prove spans(rest) == spans(others)
+      proof one_box_branch(problem, box, size, rest)
+      found.push(Branch { event, choices, rest })
     }
 
     if problem.item_kind == :distinct { choices = next_binomial(choices, problem.items, size) }
@@ -143,10 +182,18 @@ fn fill_one_box(problem: Problem) -> List<Branch> {
 }
 
 fn by_companions(problem: Problem) -> List<Branch> {
+  proved require rule_for(problem) == :companions
+  claim total_ways(result) == number_of_ways(problem) by { companions_rule(problem) }
+
   var found = List<Branch>(), choices = Nat.from_u64(1)
   for others in 0..problem.usual.most_of(problem.items) {
+    invariant choices.value() == ways.choose(problem.items - 1, others)
+    invariant total_ways(found)
+      == range_list(0, others).sum(each => ways_with_companions(problem, each))
+
     if others + 1 >= problem.usual.least {
       rest = without(problem, items: others + 1, boxes: 1)
+      proof companions_branch(problem, others, rest)
       found.push(Branch { event: :last_item_with(others), choices, rest })
     }
 
@@ -158,19 +205,26 @@ fn by_companions(problem: Problem) -> List<Branch> {
 
 // Turns "n choose k" into "n choose k + 1".
 fn next_binomial(binomial: Nat, n: Count, k: Count) -> Nat {
+  proved require binomial.value() == ways.choose(n, k)
+  claim result.value() == ways.choose(n, k + 1) by { ways.choose_one_more(n, k) }
+
   product = binomial.mul(Nat.from_u64(u64(n - k)))
   division = product.div_rem(Nat.from_u64(u64(k + 1))) else panic("k + 1 isn't zero")
   division.quotient
 }
 
 fn by_boxes_used(problem: Problem) -> List<Branch> {
+  proved require rule_for(problem) == :boxes_used
+  claim total_ways(result) == number_of_ways(problem)
+
+  proof boxes_used_rule(problem)
   var found = List<Branch>()
   for boxes in 1..=min(problem.boxes, problem.items) {
-    found.push(branch(:boxes_in_use(boxes), Problem {
-      ..problem,
-      boxes,
-      usual: Limit { least: 1 },
-    }))
+    invariant total_ways(found) == ways.groupings_up_to(0, boxes - 1, problem.items)
+
+    rest = Problem { ..problem, boxes, usual: Limit { least: 1 } }
+    proof with_no_box_empty(rest)
+    found.push(branch(:boxes_in_use(boxes), rest))
   }
 
   found
@@ -182,12 +236,18 @@ fn topping_up(limit: Limit, given: Count) -> Limit {
 }
 
 fn after_minimums(problem: Problem) -> Problem {
+  proved require rule_for(problem) == :set_aside
+  claim number_of_ways(result) == number_of_ways(problem)
+
+  usual = topping_up(problem.usual, problem.usual.least)
   special = problem.special.map(entry => {
     SpecialBox { box: entry.box, limit: topping_up(entry.limit, entry.limit.least) }
   })
 
-  without(problem, items: Int(problem.needed()))
-    .with_limits(topping_up(problem.usual, problem.usual.least), special)
+  rest = without(problem, items: Int(problem.needed())).with_limits(usual, special)
+  prove ways.are_in_order(special, problem.boxes)
+  proof set_aside_rule(problem, usual, special, rest)
+  rest
 }
 
 fn empty_box_or_none(problem: Problem) -> List<Branch> {

@@ -78,3 +78,9 @@ pub proof fn no_way_is_left_out(problem: Problem, case: [Int]) {
   way_is_candidate(problem, standard_form(problem, case))
   prove all_ways(problem).has(standard_form(problem, case))
 }
+
+pub spec fn zeros(size: Int) -> [Int] {
+  claim result.size == max(size, 0), result.sum() == 0, every zero in result { zero == 0 }
+
+  if size <= 0 { [] } else { zeros(size - 1) + [0] }
+}

@@ -37,7 +37,7 @@ proof fn way_is_candidate(problem: Problem, case: [Int]) {
   }
 }
 
-proof fn no_part_exceeds_sum(sizes: [Int]) {
+pub proof fn no_part_exceeds_sum(sizes: [Int]) {
   require every size in sizes { size >= 0 }
   claim sizes.sum() >= 0, every size in sizes { size <= sizes.sum() }
 }

@@ -16,7 +16,7 @@ pub spec fn shares_with(span: Span, others: [Span], items: Int, size: Int) -> In
   if span.allows(size) { shares(others, items - size) } else { 0 }
 }
 
-proof fn any_box_can_go_first(boxes: [Span], box: Int, items: Int) {
+pub proof fn any_box_can_go_first(boxes: [Span], box: Int, items: Int) {
   require 0 <= box < boxes.size
   claim shares(boxes, items)
     == shares_with(boxes[box], boxes.without(box), items, 0)

@@ -22,7 +22,7 @@ pub spec fn Span.lowered(self, given: Int) -> Span {
   if @most is some(most) { Span { least, most: most - given } } else { Span { least } }
 }
 
-spec fn after_giving(boxes: [Span], box: Int, given: Int) -> [Span] {
+pub spec fn after_giving(boxes: [Span], box: Int, given: Int) -> [Span] {
   if 0 <= box < boxes.size { boxes.with_item_at(box, boxes[box].lowered(given)) } else { boxes }
 }
 
