@@ -4,6 +4,7 @@ import ./problem { Problem }
 import ./recurrence
 import ./slip { Slip }
 import ./solver { Solution }
+import ./ways { number_of_ways }
 
 // `altered` is the solution of the problem that these slips lead to.
 pub data Suggestion { slips: List<Slip>, altered: Solution }
@@ -21,6 +22,12 @@ pub fn judge(solution: Solution, answer: Nat) -> Verdict {
     every suggestion in suggestions {
       slip.apply_all(solution.problem, suggestion.slips) == suggestion.altered.problem
     }
+  }
+
+  // Both hold of the true numbers of ways, and not only of the computed ones.
+  claim (result is :right) == (answer.value() == number_of_ways(solution.problem))
+  claim if result is :wrong(suggestions) {
+    every suggestion in suggestions { number_of_ways(suggestion.altered.problem) == answer.value() }
   }
 
   if answer.compare(solution.count) == 0 { return :right }

@@ -26,6 +26,17 @@ pub fn list(solution: Solution, wanted: Count) -> Listing {
     }
   }
 
+  // No way is missing from a full listing.
+  claim every way: List<Int> {
+    if result.is_full and is_way(problem, way) {
+      any case in result.cases { are_same(problem, way, in_full(problem, case)) }
+    }
+  } by {
+    if result.is_full and is_way(problem, way) {
+      ways.enough_ways_are_all(problem, result.cases.map(case => in_full(problem, case)), way)
+    }
+  }
+
   // One case more than is wanted shows whether the cases end where the count says they do.
   expected = count_up_to(solution, wanted + 1)
   narrow = within_reach(solution.problem, expected)

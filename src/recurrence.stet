@@ -85,9 +85,13 @@ pub spec fn total_ways(found: [Branch]) -> Int {
   found.sum(each => each.choices.value() * number_of_ways(each.rest))
 }
 
+pub spec fn add_up(problem: Problem, found: [Branch]) -> Bool {
+  starting_count(rule_for(problem)) + total_ways(found) == number_of_ways(problem)
+}
+
 // Every way of solving the problem is in exactly one branch, and every branch has a way.
 pub fn branches(problem: Problem) -> List<Branch> {
-  claim starting_count(rule_for(problem)) + total_ways(result) == number_of_ways(problem)
+  claim add_up(problem, result)
 
   var found = split(problem)
   found.retain(each => each.rest.is_possible())
@@ -95,7 +99,7 @@ pub fn branches(problem: Problem) -> List<Branch> {
 }
 
 fn split(problem: Problem) -> List<Branch> {
-  claim starting_count(rule_for(problem)) + total_ways(result) == number_of_ways(problem) by {
+  claim add_up(problem, result) by {
     match rule_for(problem) {
       :no_items | :one_box => base_case(problem)
       :product => product_rule(problem, result[0].rest)

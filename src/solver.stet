@@ -2,10 +2,12 @@
 import big { Nat }
 import ./problem { Problem }
 import ./recurrence { Branch, Rule }
+import ./ways { number_of_ways }
 
 // A branch with its numbers filled in.
 pub type Term { pub readonly branch: Branch, pub readonly rest_count: Nat, pub readonly ways: Nat }
   claim @ways.value() == @branch.choices.value() * @rest_count.value()
+  claim @rest_count.value() == number_of_ways(@branch.rest)
 
 // One use of a rule, as the explanation reads it out.
 pub type Step {
@@ -15,6 +17,7 @@ pub type Step {
   pub readonly count: Nat,
 }
   claim @count.value() == recurrence.starting_count(@rule) + @terms.sum(term => term.ways.value())
+  claim @count.value() == number_of_ways(@problem)
 
 pub type Solution {
   pub readonly problem: Problem,
@@ -22,15 +25,28 @@ pub type Solution {
   // Every problem that was counted, each after those that it depends on.
   pub readonly counts: Map<Problem, Nat>,
 }
+  claim @count.value() == number_of_ways(@problem)
+  claim @counts.get(@problem) == @count, are_true(@counts)
+
+spec fn are_true(counts: Map<Problem, Nat>) -> Bool {
+  every problem, count in counts { count.value() == number_of_ways(problem) }
+}
 
 fn work_step(problem: Problem, take branches: List<Branch>, counts: Map<Problem, Nat>) -> Step {
+  proved require are_true(counts), recurrence.add_up(problem, branches)
+  claim result.problem == problem
+  claim every term in result.terms { counts.get(term.branch.rest) == term.rest_count }
+
   rule = recurrence.rule_for(problem)
   var terms = List<Term>(), count = Nat.from_u64(recurrence.starting_count(rule))
-  for branch in take branches {
+  for done, branch in take branches {
+    invariant count.value()
+      == recurrence.starting_count(rule) + recurrence.total_ways((old branches)[..done])
+
     rest_count = counts.get(branch.rest) else panic("smaller problems are counted first")
-    ways = branch.choices.mul(rest_count)
-    count = count.add(ways)
-    terms.push(Term { branch, rest_count, ways })
+    product = branch.choices.mul(rest_count)
+    count = count.add(product)
+    terms.push(Term { branch, rest_count, ways: product })
   }
 
   Step { problem, rule, terms, count }
@@ -44,6 +60,8 @@ pub fn solve_up_to(problem: Problem, ceiling: Nat?) -> Solution? {
   // This keeps its own stack, since a chain of smaller problems can be a million long.
   var counts = Map<Problem, Nat>(), waiting: List<Problem> = [problem]
   while waiting.pop() is some(next) {
+    invariant are_true(counts)
+
     if counts.has(next) { continue }
 
     branches = recurrence.branches(next)
@@ -71,5 +89,12 @@ pub fn solve(problem: Problem) -> Solution {
 // Works out the step for one of the problems in `counts` again. Keeping every step's terms would
 // take far more memory than the counts do.
 pub fn Solution.step(self, problem: Problem) -> Step {
+  claim result.problem == problem
+
+  // The main step gives the solution's count, and each step uses the counts that others gave.
+  claim if problem == @problem { result.count.value() == @count.value() }
+  claim if @counts.get(problem) is some(count) { result.count.value() == count.value() }
+  claim every term in result.terms { @counts.get(term.branch.rest) == term.rest_count }
+
   work_step(problem, recurrence.branches(problem), @counts)
 }

@@ -75,8 +75,7 @@ pub proof fn no_way_is_left_out(problem: Problem, case: [Int]) {
   claim any counted in all_ways(problem) { are_same(problem, case, counted) }
 
   standard_exists(problem, case)
-  way_is_candidate(problem, standard_form(problem, case))
-  prove all_ways(problem).has(standard_form(problem, case))
+  standard_is_counted(problem, case)
 }
 
 pub spec fn zeros(size: Int) -> [Int] {

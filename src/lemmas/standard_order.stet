@@ -185,3 +185,49 @@ proof fn opens_one_more(case: [Int], opened: Int, box: Int) {
     if i < case.size { prove may_follow(case[..i], case[i]) } else { prove may_follow(case, box) }
   }
 }
+
+// As many different ways as there are must include each one.
+pub proof fn enough_ways_are_all(problem: Problem, found: [List<Int>], way: [Int]) {
+  require is_way(problem, way), found.size == number_of_ways(problem)
+  require every case in found { is_way(problem, case) }
+  require every i in 0..found.size {
+    every j in 0..i { not are_same(problem, found[i], found[j]) }
+  }
+
+  claim any case in found { are_same(problem, way, case) }
+
+  prove every case in found { all_ways(problem).has(standard_form(problem, case)) } by {
+    standard_is_counted(problem, case)
+  }
+
+  prove every i in 0..found.size {
+    every j in 0..i {
+      standard_form(problem, found[i]) != standard_form(problem, found[j])
+    }
+  } by {
+    same_standard_is_same_way(problem, found[i], found[j])
+  }
+
+  pigeonhole(found, case => standard_form(problem, case), all_ways(problem))
+  standard_is_counted(problem, way)
+  if found.first_where(case => standard_form(problem, case) == standard_form(problem, way))
+      is some(case) {
+    same_standard_is_same_way(problem, way, case)
+  }
+}
+
+proof fn standard_is_counted(problem: Problem, case: [Int]) {
+  require is_way(problem, case)
+  claim all_ways(problem).has(standard_form(problem, case))
+
+  standard_exists(problem, case)
+  way_is_candidate(problem, standard_form(problem, case))
+}
+
+proof fn same_standard_is_same_way(problem: Problem, a: [Int], b: [Int]) {
+  require is_way(problem, a), is_way(problem, b)
+  claim if standard_form(problem, a) == standard_form(problem, b) { are_same(problem, a, b) }
+
+  standard_exists(problem, a)
+  standard_exists(problem, b)
+}
