@@ -4,8 +4,19 @@ import ./diagnosis { Suggestion, Verdict }
 import ./problem { Problem }
 import ./solver { Solution }
 import ./speech { number }
+import ./ways { number_of_ways }
+
+pub spec fn verdict_sentence(answer: Int, right: Int) -> [u8] {
+  verdict = if answer > right { "too high" } else if answer < right { "too low" } else { "correct" }
+  "Your answer of " + decimal_with_commas(answer) + " is " + verdict + "."
+}
 
 pub fn speak(solution: Solution, answer: Nat, verdict: Verdict) -> List<Text> {
+  spec right = number_of_ways(solution.problem)
+  proved require (verdict is :right) == (answer.value() == right)
+  claim result.first() is some(line) and line == verdict_sentence(answer.value(), right)
+  claim verdict is :right or any line in result { line == speech.answer_sentence(right) }
+
   :wrong(suggestions) = verdict else return ["Your answer of {number(answer)} is correct."]
 
   direction = if answer.compare(solution.count) > 0 { "high" } else { "low" }
@@ -35,8 +46,22 @@ fn describe(stated: Problem, suggestion: Suggestion) -> List<Text> {
     lines.push("You may {if index == 0 { "have" } else { "also have" }} {slip.phrase(stated)}.")
   }
 
-  altered = suggestion.altered
-  lines.push("In that version, you put {speech.items_into_boxes(altered.problem)}.")
+  lines.append(describe_version(suggestion.altered))
+  lines
+}
+
+fn describe_version(altered: Solution) -> List<Text> {
+  // The problem that is read out, with its limits, is the one whose number of ways ends the
+  // version.
+  claim result.size >= 2
+  claim result[0] == "In that version, you put {speech.items_into_boxes(altered.problem)}."
+  claim result[1..result.size - 1] == speech.limits(altered.problem)
+  claim result[result.size - 1]
+    == "That version has "
+      + speech.so_many_ways(number_of_ways(altered.problem))
+      + ", which is exactly your number."
+
+  var lines: List<Text> = ["In that version, you put {speech.items_into_boxes(altered.problem)}."]
   lines.append(speech.limits(altered.problem))
   lines.push("That version has {speech.ways(altered.count)}, which is exactly your number.")
   lines

@@ -12,11 +12,18 @@ import ./problem { Problem }
 import ./request { Task }
 import ./solver
 import ./speech
+import ./ways { number_of_ways }
 
 const wrong_answer: u8 = 1
 const not_understood: u8 = 2
 
+spec fn is_said(sentence: [u8]) -> Bool {
+  any Console.print(line) returned _ { line == sentence }
+}
+
 fn say(lines: [Text]) {
+  claim every line in lines { is_said(line) }
+
   for line in lines { Console.print(line) }
 }
 
@@ -26,6 +33,23 @@ fn warn() {
 }
 
 fn work(problem: Problem, task: Task) -> u8 {
+  spec right = number_of_ways(problem)
+  claim result == if task is :check(given) and given.value() != right { wrong_answer } else { 0 }
+
+  // The student hears the true number of ways, or a true verdict.
+  claim if task is :explain(_) { is_said(speech.answer_sentence(right)) }
+  claim if task is :list(_) { is_said(speech.answer_sentence(right)) }
+  claim if task is :check(given) {
+    is_said(diagnosis_speech.verdict_sentence(given.value(), right))
+  }
+
+  claim before speech.answer(count) { count.value() == right }
+
+  // No version is read out unless it has the student's number.
+  claim before diagnosis_speech.describe_version(altered) {
+    task is :check(given) and number_of_ways(altered.problem) == given.value()
+  }
+
   say(speech.statement(problem))
   is_slow_to_count = effort.count_may_be_slow(problem)
   if is_slow_to_count { warn() }

@@ -3,9 +3,21 @@ import big { Nat }
 import ./problem { Limit, Problem }
 
 // Commas make a screen reader say "million" and "thousand" in place of bare digits.
-pub fn number(value: Nat) -> Text { value.decimal().with_commas() }
+pub fn number(value: Nat) -> Text {
+  claim result == decimal_with_commas(value.value())
+
+  value.decimal().with_commas()
+}
+
+pub spec fn so_many_ways(count: Int) -> [u8] {
+  decimal_with_commas(count) + if count == 1 { " way" } else { " ways" }
+}
+
+pub spec fn answer_sentence(count: Int) -> [u8] { "The answer is " + so_many_ways(count) + "." }
 
 pub fn ways(count: Nat) -> Text {
+  claim result == so_many_ways(count.value())
+
   if count.to_u64() == 1 { "1 way" } else { "{number(count)} ways" }
 }
 
@@ -61,6 +73,8 @@ pub fn statement(problem: Problem) -> List<Text> {
 const most_named_digits = 15
 
 pub fn answer(count: Nat) -> List<Text> {
+  claim result.last() is some(line) and line == answer_sentence(count.value())
+
   var lines = List<Text>()
   digits = count.decimal().size
   if digits > most_named_digits { lines.push("The answer has {digits.with_commas()} digits.") }
