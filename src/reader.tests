@@ -56,3 +56,25 @@ test "a problem that makes no sense is refused with the reason" {
   expect refusal("5 distinct 3 identical boxes box 1 at most 1")
     .starts_with("Identical boxes must all have the same limits.")
 }
+
+fn typed(limit: Limit) -> Text {
+  if limit.most is some(most) {
+    "at least {limit.least} at most {most}"
+  } else {
+    "at least {limit.least}"
+  }
+}
+
+test "each box gets the limit that was typed for it, in whatever order" {
+  for small in model.small_problems(2, 4) {
+    var limits = List<Text>()
+    for box, limit in model.limits_by_box(small) { limits.push("box {box + 1} {typed(limit)}") }
+    if small.special.is_empty() { limits = [typed(small.usual)] }
+
+    start =
+      "{small.items} {small.item_kind.name} items into {small.boxes} {small.box_kind.name} boxes"
+    for ending in [limits.join(" "), limits.reversed().join(" ")] {
+      expect model.meaning(understood("{start} {ending}")) == model.meaning(small)
+    }
+  }
+}
