@@ -43,8 +43,6 @@ pub fn Problem.with_limits(self, usual: Limit, special: [SpecialBox]) -> Problem
     }
   } by {
     ways.special_boxes_have_their_limits(usual, special, @boxes)
-    ways.special_boxes_have_their_limits(result.usual, result.special, @boxes)
-    ways.special_boxes_can_cover_all(usual, special, @boxes, result.usual)
   }
 
   if special.first() is some(first) and special.count(s => s.limit == first.limit) == @boxes {

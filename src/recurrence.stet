@@ -249,7 +249,6 @@ fn after_minimums(problem: Problem) -> Problem {
   })
 
   rest = without(problem, items: Int(problem.needed())).with_limits(usual, special)
-  prove ways.are_in_order(special, problem.boxes)
   proof set_aside_rule(problem, usual, special, rest)
   rest
 }

@@ -41,11 +41,7 @@ pub proof fn placings_by_contents(boxes: Boxes, box: Int, items: Int) {
 
   span = boxes.known[box]
   others = boxes.without(box)
-  if items == 0 {
-    prove every i in box + 1..boxes.known.size { boxes.known[i] == others.known[i - 1] }
-    prove placings(boxes, 0) == placings_with(span, others, 0, 0)
-    return
-  }
+  if items == 0 { return }
 
   placings_by_contents(boxes.after_placing(box), box, items - 1)
   prove boxes.after_placing(box).without(box) == others
@@ -140,10 +136,6 @@ proof fn here_or_elsewhere(span: Span, others: Boxes, items: Int, largest: Int) 
     == range_list(0, largest).sum(size => placings_with(span.lowered(1), others, items - 1, size))
       + range_list(0, largest + 1).sum(size => placed_elsewhere(span, others, items, size))
   decreases largest
-
-  prove placings_with(span, others, items, largest)
-    == placings_with(span.lowered(1), others, items - 1, largest - 1)
-      + placed_elsewhere(span, others, items, largest)
 
   if largest > 0 { here_or_elsewhere(span, others, items, largest - 1) }
 }

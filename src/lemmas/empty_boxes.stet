@@ -16,9 +16,7 @@ proof fn cases_widen(narrow: Problem, wide: Problem, found: [Case]) {
     every j in 0..i { not are_same(narrow, found[i], found[j]) }
   }
 
-  claim every case in found { is_way(wide, in_full(wide, case)) } by {
-    way_widens(narrow, wide, case)
-  }
+  claim every case in found { is_way(wide, in_full(wide, case)) }
 
   claim every i in 0..found.size {
     every j in 0..i {
@@ -27,14 +25,6 @@ proof fn cases_widen(narrow: Problem, wide: Problem, found: [Case]) {
   } by {
     difference_widens(narrow, wide, found[i], found[j])
   }
-}
-
-proof fn way_widens(narrow: Problem, wide: Problem, case: [Int]) {
-  require is_narrowing(narrow, wide), is_way(narrow, case)
-  claim is_way(wide, in_full(wide, case))
-
-  prove every box in 0..narrow.boxes { ways.box_limit(wide, box) == ways.box_limit(narrow, box) }
-  prove every box in narrow.boxes..wide.boxes { ways.box_limit(wide, box) == wide.usual }
 }
 
 proof fn difference_widens(narrow: Problem, wide: Problem, a: [Int], b: [Int]) {

@@ -82,11 +82,8 @@ pub proof fn partitions_are_the_ways(problem: Problem, most: Int) {
   prove every case in candidates(problem) {
     is_partition(boxes, least, fullest, items, case)
       == (is_way(problem, case) and in_standard_order(problem, case))
-  } by {
-    if is_way(problem, case) { no_part_exceeds_sum(case) }
   }
 
-  count_by_other_test(problem, case => is_partition(boxes, least, fullest, items, case))
   partitions_counts_cases(boxes, least, fullest, items, items + 1)
   partitions_ignore_spare_room(boxes, least, most, items)
 }
@@ -103,9 +100,6 @@ spec fn is_partition(boxes: Int, least: Int, most: Int, items: Int, case: [Int])
 proof fn partition_by_head(boxes: Int, least: Int, most: Int, items: Int, head: Int, tail: [Int]) {
   claim is_partition(boxes, least, most, items, [head] + tail)
     == (least <= head <= most and is_partition(boxes - 1, least, head, items - head, tail))
-
-  prove every i in 0..tail.size { ([head] + tail)[i + 1] == tail[i] }
-  prove is_falling([head] + tail) == (is_falling(tail) and every size in tail { size <= head })
 }
 
 // Those whose fullest box holds exactly `size` items.
@@ -144,14 +138,6 @@ proof fn partitions_counts_cases(boxes: Int, least: Int, most: Int, items: Int, 
 
     if least <= head <= most {
       partitions_counts_cases(boxes - 1, least, head, items - head, base)
-      count_by_tail(
-        tails,
-        head,
-        case => is_partition(boxes, least, most, items, case),
-        tail => is_partition(boxes - 1, least, head, items - head, tail),
-      )
-    } else {
-      count_by_tail(tails, head, case => is_partition(boxes, least, most, items, case), _ => false)
     }
   }
 

@@ -45,11 +45,8 @@ pub proof fn placings_are_the_ways(problem: Problem) {
   items = problem.items
   prove every case in candidates(problem) {
     is_placing(boxes, items, case) == (is_way(problem, case) and in_standard_order(problem, case))
-  } by {
-    placing_is_way(problem, case)
   }
 
-  count_by_other_test(problem, case => is_placing(boxes, items, case))
   placings_counts_cases(boxes, items)
 }
 
@@ -74,58 +71,10 @@ spec fn is_in_turn(known: Int, case: [Int], i: Int) -> Bool {
   0 <= i < case.size and (case[i] <= known or case[..i].has(case[i] - 1))
 }
 
-proof fn placing_is_way(problem: Problem, case: [Int]) {
-  require problem.item_kind == :distinct
-  claim is_placing(boxes_of(problem), problem.items, case)
-    == (is_way(problem, case) and in_standard_order(problem, case))
-
-  boxes = boxes_of(problem)
-  prove every box in 0..problem.boxes {
-    boxes.span(box).allows(case.count_of(box))
-      == is_within(box_limit(problem, box), case.count_of(box))
-  }
-
-  prove is_way(problem, case) == (case.size == problem.items and keeps_spans(boxes, case))
-  if is_way(problem, case) {
-    prove every i in 0..case.size { is_in_turn(0, case, i) == may_follow(case[..i], case[i]) }
-    prove opens_from(boxes.known.size, case) == in_standard_order(problem, case)
-  }
-}
-
-proof fn opening_by_head(known: Int, head: Int, tail: [Int]) {
-  claim opens_from(known, [head] + tail)
-    == (head <= known and opens_from(max(known, head + 1), tail))
-
-  case = [head] + tail
-  prove is_in_turn(known, case, 0) == (head <= known)
-  if head <= known {
-    prove every i in 0..tail.size {
-      is_in_turn(known, case, i + 1) == is_in_turn(max(known, head + 1), tail, i)
-    } by {
-      prove case[..i + 1] == [head] + tail[..i]
-    }
-
-    prove every i in 1..case.size {
-      is_in_turn(known, case, i) == is_in_turn(max(known, head + 1), tail, i - 1)
-    }
-  }
-}
-
 proof fn placing_by_head(boxes: Boxes, items: Int, head: Int, tail: [Int]) {
   require 0 <= head < boxes.total()
   claim is_placing(boxes, items, [head] + tail)
     == (head < boxes.choices() and is_placing(boxes.after_placing(head), items - 1, tail))
-
-  opening_by_head(boxes.known.size, head, tail)
-  if head < boxes.choices() {
-    next = boxes.after_placing(head)
-    prove every box in 0..boxes.total() {
-      boxes.span(box).allows(([head] + tail).count_of(box))
-        == next.span(box).allows(tail.count_of(box))
-    }
-
-    prove keeps_spans(boxes, [head] + tail) == keeps_spans(next, tail)
-  }
 }
 
 spec fn placings_from(boxes: Boxes, items: Int, head: Int) -> Int {
@@ -146,12 +95,7 @@ proof fn placings_counts_cases(boxes: Boxes, items: Int) {
     == placings(boxes, items)
   decreases items
 
-  if items == 0 {
-    prove boxes.span(boxes.known.size) == boxes.usual
-    prove every box, span in boxes.known { boxes.span(box) == span }
-    prove Int(is_placing(boxes, 0, [])) == placings(boxes, 0)
-    return
-  }
+  if items == 0 { return }
 
   tails = sequences(items - 1, boxes.total())
   prove every head in 0..boxes.total() {
@@ -166,17 +110,7 @@ proof fn placings_counts_cases(boxes: Boxes, items: Int) {
       placing_by_head(boxes, items, head, tail)
     }
 
-    if head < boxes.choices() {
-      placings_counts_cases(next, items - 1)
-      count_by_tail(
-        tails,
-        head,
-        case => is_placing(boxes, items, case),
-        tail => is_placing(next, items - 1, tail),
-      )
-    } else {
-      count_by_tail(tails, head, case => is_placing(boxes, items, case), _ => false)
-    }
+    if head < boxes.choices() { placings_counts_cases(next, items - 1) }
   }
 
   count_by_head(

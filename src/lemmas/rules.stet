@@ -34,15 +34,11 @@ proof fn base_case(problem: Problem) {
   require ways.has_capacity(problem), problem.items == 0 or problem.boxes == 1
   claim number_of_ways(problem) == 1
 
-  prove every span in spans(problem) { span.least <= ways.total_minimum(problem) }
   prove every box in 0..problem.boxes {
     ways.is_within(ways.box_limit(problem, box), problem.items)
-  } by {
-    prove spans(problem)[box].allows(problem.items)
   }
 
   if problem.item_kind == :distinct {
-    prove ways.zeros(problem.items).count_of(0) == problem.items
     only_way(problem, ways.zeros(problem.items))
   } else if problem.items == 0 {
     prove every other in ways.all_ways(problem) {
@@ -62,8 +58,6 @@ proof fn product_rule(problem: Problem, rest: Problem) {
   claim number_of_ways(problem) == problem.boxes * number_of_ways(rest)
 
   ways.placings_are_the_ways(problem)
-  ways.placings_are_the_ways(rest)
-  prove spans(rest) == spans(problem)
   ways.placings_in_free_boxes(boxes_of(problem), problem.items)
 }
 
@@ -107,7 +101,6 @@ proof fn boxes_used_rule(problem: Problem) {
 
   ways.placings_are_the_ways(problem)
   ways.placings_with_no_limits(boxes_of(problem), problem.items)
-  ways.groups_never_outnumber_items(0, problem.boxes, problem.items)
 }
 
 proof fn pascal_rule(problem: Problem, if_empty: Problem, if_used: Problem) {
@@ -117,10 +110,10 @@ proof fn pascal_rule(problem: Problem, if_empty: Problem, if_used: Problem) {
 
   last = problem.boxes - 1
   ways.shares_are_the_ways(problem)
-  ways.shares_are_the_ways(if_empty)
-  ways.shares_are_the_ways(if_used)
   ways.any_box_can_go_first(spans(problem), last, problem.items)
   prove spans(if_empty) == spans(problem).without(last)
+
+  // With no limits, a box that has had an item can take as many as before.
   prove spans(if_used) == ways.after_giving(spans(problem), last, 1)
 }
 
@@ -131,7 +124,6 @@ proof fn spare_boxes_rule(problem: Problem, rest: Problem) {
 
   most = span_of(problem.usual).most_of(problem.items)
   ways.sum_over_boxes(problem, span => span.least)
-  prove problem.usual.least == 0
   ways.partitions_are_the_ways(problem, most)
   ways.partitions_are_the_ways(rest, most)
   ways.partitions_ignore_spare_boxes(problem.boxes, most, problem.items)
@@ -150,7 +142,6 @@ proof fn partition_rule(problem: Problem, some_empty: Problem, none_empty: Probl
 
   most = span_of(problem.usual).most_of(problem.items)
   ways.sum_over_boxes(problem, span => span.least)
-  prove problem.usual.least == 0
   ways.partitions_are_the_ways(problem, most)
   ways.partitions_are_the_ways(some_empty, most)
   ways.partitions_are_the_ways(none_empty, most - 1)
@@ -175,14 +166,9 @@ proof fn set_aside_rule(problem: Problem, usual: Limit, special: [SpecialBox], r
 
   claim number_of_ways(problem) == number_of_ways(rest)
 
-  prove every box in 0..rest.boxes {
-    is_topped_up(ways.box_limit(rest, box), ways.box_limit(problem, box))
-  }
-
   match problem.box_kind {
     :distinct => {
       ways.shares_are_the_ways(problem)
-      ways.shares_are_the_ways(rest)
       ways.shares_after_minimums(spans(problem), spans(rest), problem.items, problem.boxes)
     }
     :identical => {
@@ -304,12 +290,6 @@ proof fn other_boxes_keep_their_limits(problem: Problem, others: Problem) {
   }
 
   claim spans(others) == spans(problem).without(box_to_fill(problem))
-
-  ways.special_boxes_have_their_limits(problem.usual, problem.special, problem.boxes)
-  prove every box in 0..others.boxes {
-    ways.limit_among(problem.usual, special, box)
-      == ways.box_limit(problem, box + Int(box >= box_to_fill(problem)))
-  }
 }
 
 proof fn sum_ends_early(early: Int, end: Int, f: fn(Int) -> Int) {

@@ -29,10 +29,7 @@ proof fn way_is_candidate(problem: Problem, case: [Int]) {
   claim candidates(problem).has(case)
 
   match problem.item_kind {
-    :identical => {
-      no_part_exceeds_sum(case)
-      is_sequence(case, problem.items + 1)
-    }
+    :identical => is_sequence(case, problem.items + 1)
     :distinct => is_sequence(case, problem.boxes)
   }
 }
@@ -49,7 +46,6 @@ proof fn is_sequence(case: [Int], base: Int) {
   if case.size > 0 {
     is_sequence(case[1..], base)
     has_each_head(sequences(case.size - 1, base), base, case[0], case[1..])
-    prove [case[0]] + case[1..] == case
   }
 }
 
@@ -69,17 +65,8 @@ pub spec fn all_differ(found: [List<Int>]) -> Bool {
 proof fn all_ways_differ(problem: Problem) {
   claim all_differ(all_ways(problem))
 
-  sequences_differ(problem.boxes, problem.items + 1)
-  sequences_differ(problem.items, problem.boxes)
-  filtered_differ(
-    candidates(problem),
-    case => is_way(problem, case) and in_standard_order(problem, case),
-  )
-}
-
-proof fn filtered_differ(found: [List<Int>], keep: fn(List<Int>) -> Bool) {
-  require all_differ(found)
-  claim all_differ(found.filter(keep))
+  sequences_differ(problem.boxes, problem.items + 1)  // For identical items.
+  sequences_differ(problem.items, problem.boxes)      // For distinct items.
 }
 
 proof fn sequences_differ(length: Int, base: Int) {
@@ -95,12 +82,7 @@ proof fn headed_differ(tails: [List<Int>], heads: Int) {
   require all_differ(tails)
   claim all_differ(with_heads(tails, heads))
 
-  if heads > 0 {
-    headed_differ(tails, heads - 1)
-    added = with_head(tails, heads - 1)
-    prove every i in 0..tails.size { added[i][1..] == tails[i] and added[i][0] == heads - 1 }
-    prove all_differ(added)
-  }
+  if heads > 0 { headed_differ(tails, heads - 1) }
 }
 
 proof fn count_by_head(
@@ -115,26 +97,10 @@ proof fn count_by_head(
   if heads > 0 { count_by_head(tails, heads - 1, keep, kept_with) }
 }
 
-proof fn count_by_tail(
-  tails: [List<Int>],
-  head: Int,
-  keep: fn(List<Int>) -> Bool,
-  keep_tail: fn(List<Int>) -> Bool,
-) {
-  require every tail in tails { keep([head] + tail) == keep_tail(tail) }
-  claim with_head(tails, head).count(keep) == tails.count(keep_tail)
-}
-
 proof fn count_by_other_test(problem: Problem, keep: fn(List<Int>) -> Bool) {
   require every case in candidates(problem) {
     keep(case) == (is_way(problem, case) and in_standard_order(problem, case))
   }
 
   claim number_of_ways(problem) == candidates(problem).count(keep)
-
-  count_same(
-    candidates(problem),
-    keep,
-    case => is_way(problem, case) and in_standard_order(problem, case),
-  )
 }

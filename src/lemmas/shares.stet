@@ -28,7 +28,6 @@ pub proof fn any_box_can_go_first(boxes: [Span], box: Int, items: Int) {
   given = after_giving(boxes, 0, 1)
   any_box_can_go_first(closed, box - 1, items)
   any_box_can_go_first(given, box, items - 1)
-  prove closed.without(box - 1) == boxes.without(box).without(0)
   prove after_giving(closed, box - 1, 1) == after_giving(boxes, box, 1).without(0)
   prove given.without(box) == after_giving(boxes.without(box), 0, 1)
   prove after_giving(given, box, 1) == after_giving(after_giving(boxes, box, 1), 0, 1)
@@ -42,14 +41,11 @@ pub proof fn shares_by_size(boxes: [Span], box: Int, items: Int, given: Int) {
       + shares(after_giving(boxes, box, given), items - given)
   decreases given
 
-  if given == 0 {
-    prove after_giving(boxes, box, 0) == boxes
-  } else {
+  if given > 0 {
     earlier = after_giving(boxes, box, given - 1)
     shares_by_size(boxes, box, items, given - 1)
     any_box_can_go_first(earlier, box, items - (given - 1))
     prove earlier.without(box) == boxes.without(box)
-    prove after_giving(earlier, box, 1) == after_giving(boxes, box, given)
   }
 }
 
@@ -66,7 +62,6 @@ pub proof fn shares_after_minimums(boxes: [Span], lowered: [Span], items: Int, d
     earlier = lowered[..box] + boxes[box..]
     shares_after_minimums(boxes, lowered, items, box)
     shares_after_minimum(earlier, box, items - boxes[..box].sum(span => span.least))
-    prove after_giving(earlier, box, earlier[box].least) == lowered[..done] + boxes[done..]
   }
 }
 
@@ -76,12 +71,6 @@ proof fn shares_after_minimum(boxes: [Span], box: Int, items: Int) {
     == shares(after_giving(boxes, box, boxes[box].least), items - boxes[box].least)
 
   shares_by_size(boxes, box, items, boxes[box].least)
-  sum_bounds(
-    range_list(0, boxes[box].least),
-    size => shares_with(boxes[box], boxes.without(box), items, size),
-    0,
-    0,
-  )
 }
 
 pub proof fn shares_are_the_ways(problem: Problem) {
@@ -102,14 +91,6 @@ spec fn is_sharing(boxes: [Span], items: Int, case: [Int]) -> Bool {
     and every box, size in case { boxes[box].allows(size) }
 }
 
-proof fn sharing_by_head(boxes: [Span], items: Int, head: Int, tail: [Int]) {
-  require boxes.size > 0
-  claim is_sharing(boxes, items, [head] + tail)
-    == (boxes[0].allows(head) and is_sharing(boxes.without(0), items - head, tail))
-
-  prove every i in 0..tail.size { ([head] + tail)[i + 1] == tail[i] }
-}
-
 proof fn shares_counts_sharings(boxes: [Span], items: Int, base: Int) {
   require items < base, base >= 0
   claim sequences(boxes.size, base).count(case => is_sharing(boxes, items, case))
@@ -127,21 +108,9 @@ proof fn shares_counts_sharings(boxes: [Span], items: Int, base: Int) {
     prove every tail in tails {
       is_sharing(boxes, items, [head] + tail)
         == (first.allows(head) and is_sharing(others, items - head, tail))
-    } by {
-      sharing_by_head(boxes, items, head, tail)
     }
 
-    if first.allows(head) {
-      shares_counts_sharings(others, items - head, base)
-      count_by_tail(
-        tails,
-        head,
-        case => is_sharing(boxes, items, case),
-        tail => is_sharing(others, items - head, tail),
-      )
-    } else {
-      count_by_tail(tails, head, case => is_sharing(boxes, items, case), _ => false)
-    }
+    if first.allows(head) { shares_counts_sharings(others, items - head, base) }
   }
 
   count_by_head(

@@ -59,27 +59,6 @@ pub proof fn special_boxes_have_their_limits(usual: Limit, special: [SpecialBox]
   claim every entry in special { limit_among(usual, special, entry.box) == entry.limit }
 }
 
-pub proof fn special_boxes_can_cover_all(
-  usual: Limit,
-  special: [SpecialBox],
-  boxes: Int,
-  limit: Limit,
-) {
-  claim if are_in_order(special, boxes) and special.count(entry => entry.limit == limit) == boxes {
-    every box in 0..boxes { limit_among(usual, special, box) == limit }
-  }
-
-  if are_in_order(special, boxes)
-      and special.count(entry => entry.limit == limit) == boxes
-      and boxes > 0 {
-    special_boxes_have_their_limits(usual, special, boxes)
-    prove special[0].box + special.size - 1 <= special[special.size - 1].box
-    prove every box in 0..boxes { limit_among(usual, special, box) == limit } by {
-      prove special[box].box == box and special[box].limit == limit
-    }
-  }
-}
-
 pub proof fn sum_over_boxes(problem: Problem, f: fn(Span) -> Int) {
   claim spans(problem).sum(f)
     == f(span_of(problem.usual)) * (problem.boxes - problem.special.size)
@@ -97,12 +76,10 @@ proof fn sum_over_first_boxes(problem: Problem, f: fn(Span) -> Int, boxes: Int, 
       + problem.special[..passed].sum(entry => f(span_of(entry.limit)))
   decreases boxes
 
-  special_boxes_have_their_limits(problem.usual, problem.special, problem.boxes)
   if passed > 0 and problem.special[passed - 1].box == boxes - 1 {
     sum_over_first_boxes(problem, f, boxes - 1, passed - 1)
   } else if boxes > 0 {
     sum_over_first_boxes(problem, f, boxes - 1, passed)
-    prove box_limit(problem, boxes - 1) == problem.usual
   }
 }
 
@@ -135,15 +112,7 @@ proof fn sizes_add_up(case: [Int], boxes: Int) {
   require boxes >= 0, every box in case { box >= 0 }
   claim box_sizes(case, boxes).sum() == case.count(box => box < boxes)
 
-  if boxes > 0 {
-    sizes_add_up(case, boxes - 1)
-    count_one_more_box(case, boxes)
-  }
-}
-
-proof fn count_one_more_box(case: [Int], boxes: Int) {
-  claim case.count(box => box < boxes)
-    == case.count(box => box < boxes - 1) + case.count_of(boxes - 1)
+  if boxes > 0 { sizes_add_up(case, boxes - 1) }
 }
 
 proof fn sizes_need_capacity(boxes: [Span], sizes: [Int], items: Int) {
@@ -151,8 +120,5 @@ proof fn sizes_need_capacity(boxes: [Span], sizes: [Int], items: Int) {
   require every box, size in sizes { boxes[box].allows(size) }
   claim boxes.sum(span => span.least) <= sizes.sum() <= boxes.sum(span => span.most_of(items))
 
-  if boxes.size > 0 {
-    no_part_exceeds_sum(sizes)
-    sizes_need_capacity(boxes[1..], sizes[1..], items)
-  }
+  if boxes.size > 0 { sizes_need_capacity(boxes[1..], sizes[1..], items) }
 }

@@ -136,7 +136,6 @@ proof fn exchange_keeps_way(problem: Problem, case: [Int], a: Int, b: Int) {
   require 0 <= a < problem.boxes, 0 <= b < problem.boxes
   claim is_way(problem, exchanged(case, a, b)), have_same_groups(case, exchanged(case, a, b))
 
-  prove every box in 0..problem.boxes { is_within(problem.usual, case.count_of(box)) }
   prove every box in 0..problem.boxes {
     is_within(problem.usual, exchanged(case, a, b).count_of(box))
   } by {
@@ -156,14 +155,10 @@ proof fn renumbering_keeps_way(problem: Problem, case: [Int], item: Int, opened:
 
   if item == case.size { return }
   if case[item] < opened {
-    opens_one_more(case[..item], opened, case[item])
-    prove case[..item + 1] == case[..item] + [case[item]]
     renumbering_keeps_way(problem, case, item + 1, opened)
   } else {
     next = exchanged(case, case[item], opened)
     exchange_keeps_way(problem, case, case[item], opened)
-    opens_one_more(case[..item], opened, opened)
-    prove next[..item + 1] == case[..item] + [opened]
     renumbering_keeps_way(problem, next, item + 1, opened + 1)
   }
 }
@@ -173,17 +168,6 @@ spec fn has_opened(case: [Int], opened: Int) -> Bool {
     and every box in case { box < opened }
     and every box in 0..opened { case.has(box) }
     and opened >= 0
-}
-
-proof fn opens_one_more(case: [Int], opened: Int, box: Int) {
-  require has_opened(case, opened), 0 <= box <= opened
-  claim has_opened(case + [box], max(opened, box + 1))
-
-  longer = case + [box]
-  prove every i in 0..longer.size { may_follow(longer[..i], longer[i]) } by {
-    prove longer[..i] == case[..i]
-    if i < case.size { prove may_follow(case[..i], case[i]) } else { prove may_follow(case, box) }
-  }
 }
 
 // As many different ways as there are must include each one.
@@ -196,10 +180,6 @@ pub proof fn enough_ways_are_all(problem: Problem, found: [List<Int>], way: [Int
 
   claim any case in found { are_same(problem, way, case) }
 
-  prove every case in found { all_ways(problem).has(standard_form(problem, case)) } by {
-    standard_is_counted(problem, case)
-  }
-
   prove every i in 0..found.size {
     every j in 0..i {
       standard_form(problem, found[i]) != standard_form(problem, found[j])
@@ -210,10 +190,6 @@ pub proof fn enough_ways_are_all(problem: Problem, found: [List<Int>], way: [Int
 
   pigeonhole(found, case => standard_form(problem, case), all_ways(problem))
   standard_is_counted(problem, way)
-  if found.first_where(case => standard_form(problem, case) == standard_form(problem, way))
-      is some(case) {
-    same_standard_is_same_way(problem, way, case)
-  }
 }
 
 proof fn standard_is_counted(problem: Problem, case: [Int]) {
@@ -229,5 +205,5 @@ proof fn same_standard_is_same_way(problem: Problem, a: [Int], b: [Int]) {
   claim if standard_form(problem, a) == standard_form(problem, b) { are_same(problem, a, b) }
 
   standard_exists(problem, a)
-  standard_exists(problem, b)
+  standard_exists(problem, b)  // Each is the same as the one standard form.
 }

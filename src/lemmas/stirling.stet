@@ -57,11 +57,9 @@ pub proof fn placings_in_free_boxes(boxes: Boxes, items: Int) {
     == known * placings(boxes, items - 1)
       + if boxes.fresh > 0 { placings(boxes.after_placing(known), items - 1) } else { 0 }
 
+  // An item makes no difference to a box that has no limits.
+  prove every box in 0..known { boxes.after_placing(box) == boxes }
   same = placings(boxes, items - 1)
-  prove every box in 0..known { placings(boxes.after_placing(box), items - 1) == same } by {
-    prove boxes.after_placing(box) == boxes
-  }
-
   sum_bounds(range_list(0, known), box => placings(boxes.after_placing(box), items - 1), same, same)
 }
 
@@ -92,7 +90,7 @@ pub proof fn placings_with_no_limits(boxes: Boxes, items: Int) {
   }
 }
 
-pub proof fn groups_never_outnumber_items(known: Int, groups: Int, items: Int) {
+proof fn groups_never_outnumber_items(known: Int, groups: Int, items: Int) {
   claim groupings_up_to(known, groups, items)
     == groupings_up_to(known, min(groups, max(items, 0)), items)
 
@@ -106,8 +104,6 @@ pub proof fn placings_that_fill_known_boxes(boxes: Boxes, items: Int) {
   claim placings(boxes, items)
     == factorial(boxes.known.size) * groupings(0, boxes.known.size, items)
 
-  prove unfilled(boxes.known) == boxes.known.size
-
   placings_that_fill_some(boxes, items)
 }
 
@@ -118,22 +114,12 @@ spec fn fillings(boxes: Int, empty: Int, items: Int) -> Int {
   factorial(empty) * groupings(boxes - empty, empty, items)
 }
 
-proof fn fillings_by_first_item(boxes: Int, empty: Int, items: Int) {
-  require empty >= 0, items > 0
-  claim fillings(boxes, empty, items)
-    == empty * fillings(boxes, empty - 1, items - 1)
-      + (boxes - empty) * fillings(boxes, empty, items - 1)
-}
-
 proof fn placings_that_fill_some(boxes: Boxes, items: Int) {
   require boxes.fresh == 0, every span in boxes.known { span.least <= 1 and span.most is none }
   claim placings(boxes, items) == fillings(boxes.known.size, unfilled(boxes.known), items)
   decreases items
 
-  if items <= 0 {
-    count_range(boxes.known, span => span.least > 0)
-    return
-  }
+  if items <= 0 { return }
 
   known = boxes.known
   if_empty = fillings(known.size, unfilled(known) - 1, items - 1)
@@ -143,11 +129,9 @@ proof fn placings_that_fill_some(boxes: Boxes, items: Int) {
       == if known[box].least > 0 { if_empty } else { if_filled }
   } by {
     placings_that_fill_some(boxes.after_placing(box), items - 1)
-    prove unfilled(boxes.after_placing(box).known) == unfilled(known) - Int(known[box].least > 0)
   }
 
   sum_of_two_kinds(known, box => placings(boxes.after_placing(box), items - 1), if_empty, if_filled)
-  fillings_by_first_item(known.size, unfilled(known), items)
 }
 
 proof fn sum_of_two_kinds(known: [Span], f: fn(Int) -> Int, if_empty: Int, if_filled: Int) {
