@@ -33,33 +33,53 @@ Numbers may be in Western or Arabic-Indic digits.
 The exit code is 0 for success, 1 for a wrong answer, and 2 for a request that wasn't understood.
 
 Counts are exact, however many digits they have. Textbook problems take well under a second. 2,000
-distinct items in 10 distinct boxes, with at least 2 in each, take about 15 seconds. Far larger
-problems can run out of memory. The command warns you before a problem that may be slow.
+distinct items in 10 distinct boxes, with at least 2 in each, take about 15 seconds.
+
+The command warns you before a count, a listing or a search for a misunderstanding that may be slow.
+It goes by an estimate, so some quick work gets a warning, and a wait of a few seconds may not.
+After a warning, a very large request can run out of memory, and stop with a technical message.
 
 ## What is proved
 
-- An answer is called correct exactly when it equals the computed count.
-- A misunderstanding is suggested only if the problem that it leads to has a computed count exactly
-  equal to your number.
-- In each step of the working, the computed products and their total are exact.
+These hold for problems of every size. They start from the problem as it was understood, and don't
+say that the command finishes.
+
+- The count is the true number of ways. src/ways.stet defines that number with no recurrence, and
+  proves that it leaves out no way and counts none twice.
+- Every step's count is the true number of ways for that step's problem. Its products and their total
+  are exact, and it uses the counts that the other steps give. The main step gives the answer.
+- `solve`, `steps` and `list` print "The answer is", with the true number.
+- `check` prints "correct", "too high" or "too low" as your answer compares with the true number.
+  It exits with 1 for a wrong answer, and with 0 for a right one.
+- A version of the problem is suggested only if its true number of ways is exactly your number.
+  The items, boxes and limits after "In that version" are taken from that same version. Putting them
+  into words is only tested.
 
 ## What is checked on every run
 
-- A full listing has exactly as many cases as the computed count. A partial one has as many as you
-  asked for.
+- A full listing has exactly as many cases as there are ways. A partial one has as many as you asked
+  for.
 - Every listed case places all the items and keeps to each box's limits.
 - No two listed cases are the same, even if identical boxes are moved around.
 
-It is proved that no listing gets past these checks unless all three hold. If one failed, the
-command would stop before reading any case.
+It is proved that no listing gets past these checks unless all three hold, and that no way is then
+missing from a full one. If a check failed, the command would stop before reading any case. That the
+checks never fail is only tested.
 
 ## What is only tested
 
-- That the recurrences give the true count. Small problems are compared with trying every item in
-  every box, and larger ones with published values.
-- That your sentence is understood, and each box is given the limit that you stated.
-- That the sentences say what was computed, and that each misunderstanding is named rightly.
+- That your sentence is understood, that each box is given the limit that you stated, and that the
+  problem is read back rightly.
+- That the other sentences say what was computed. For thousands of small problems, a test rebuilds
+  their meaning from the words alone, and compares it with trying every item in every box. That
+  covers each step and its possibilities, each listed case, and each misunderstanding and its version.
+- That a listing is announced as full only if it is.
+- That a method opens with something that applies to your problem, speaks of no minimum or maximum
+  that you didn't set, and introduces what the working does. Its sentences are compared with a fixed
+  copy, so a change is noticed, but only a person can judge whether they explain well.
 - That sentences have at most 20 words and no symbols or columns, and that `steps` never uses a
   count before working it out.
+- That a misunderstanding which gives your number is found.
+- That slow work gets its warning, on a few requests of each kind.
 
 It has not been tried with a real screen reader.
