@@ -72,6 +72,8 @@ fn work(problem: Problem, task: Task) -> u8 {
 }
 
 fn main() -> u8 {
+  claim every work returned code { result == code }
+
   sentence = Env.args().map(argument => "{argument}").join(" ")
   asked = request.parse(sentence) catch refusal {
     io.print_error(refusal.lines.join("\n"))
