@@ -69,3 +69,14 @@ test "a few items in billions of boxes are diagnosed at once" {
   expect suggestions(plain(3, :distinct, buckets, :distinct), 12_345).is_empty()
   expect suggestions(plain(3, :distinct, buckets, :distinct), buckets).is_empty()
 }
+
+test "a general limit that no box has isn't blamed, and hides no cause" {
+  two_boxes = plain(6, :identical, 2, :distinct)
+  maximums = [special_box(0, most: 4), special_box(1, most: 5)]
+  replaced = two_boxes.with_limits(problem.Limit { least: 2, most: 2 }, maximums)
+  expect suggestions(replaced, 2).map(each => each.slips) == [[:lower_maximum]]
+
+  minimums = [special_box(0, least: 1), special_box(1, least: 2)]
+  never_empty = two_boxes.with_limits(problem.Limit {}, minimums)
+  expect not suggestions(never_empty, 3).any(each => each.slips.has(:none_empty))
+}
