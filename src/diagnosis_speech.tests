@@ -70,10 +70,13 @@ fn mistaken(before: Meaning, phrase: Str, one_box: Int) -> Meaning? {
   after
 }
 
+// A slip that changes nothing is no part of the cause, and mustn't be named.
 fn lead_to(stated: Problem, phrases: [Text], version: Problem, one_box: Int) -> Bool {
   var altered = model.meaning(stated)
   for phrase in phrases {
-    altered = mistaken(altered, phrase, one_box) else return false
+    next = mistaken(altered, phrase, one_box) else return false
+    if next == altered { return false }
+    altered = next
   }
 
   altered == model.meaning(version)
@@ -98,11 +101,14 @@ fn expect_true_causes(stated: Problem, given: Int, lines: [Text]) -> List<Text> 
   named
 }
 
+// With no boxes, no limit is heard for a slip to alter.
+fn requests() -> List<Problem> {
+  model.small_requests(4, 3).filter(each => each.boxes > 0) + model.requests_with_own_limits()
+}
+
 test "the version that is heard has the student's number, and follows from the slips that are heard" {
   var named = Set<Text>()
-
-  // With no boxes, no limit is heard for a slip to alter.
-  for small in model.small_requests(4, 3).filter(each => each.boxes > 0) {
+  for small in requests() {
     solution = solver.solve(small)
     right = model.all_ways(small).size
     for given in Set.of(diagnosis.all_guesses(small).map(guess => model.all_ways(guess).size)) {
@@ -124,4 +130,29 @@ test "the version that is heard has the student's number, and follows from the s
 
   // Every slip was heard, and the two about kinds were each heard both ways round.
   expect named.size == slip.Slip.all.size + 2
+}
+
+// Whether a student could make this slip, going by the problem that was read back.
+fn could_make(stated: Problem, mistake: slip.Slip) -> Bool {
+  match mistake {
+    :box_kind | :swapped_numbers => stated.special.is_empty()
+    :limit_on_one_box => stated.special.is_empty() and stated.box_kind == :distinct
+    :limit_on_every_box => stated.special.size == 1
+    :equal_shares => stated.boxes > 1 and stated.items % stated.boxes == 0
+    else => true
+  }
+}
+
+test "a student who makes one slip hears the version that they solved, with one slip named" {
+  for small in requests() {
+    solution = solver.solve(small)
+    one_box = small.special.first()?.box else 0
+    for mistake in slip.Slip.all.filter(each => could_make(small, each)) {
+      solved = mistaken(model.meaning(small), "{mistake.phrase(small)}.", one_box) else continue
+      answer = Nat.from_u64(u64(model.count_of(solved)))
+      :wrong(found) = diagnosis.judge(solution, answer) else continue
+      expect found.count(each => model.meaning(each.altered.problem) == solved) == 1
+      expect found.all(each => each.slips.size == 1)
+    }
+  }
 }

@@ -68,6 +68,24 @@ pub fn small_requests(max_items: Count, max_boxes: Count) -> List<Problem> {
   })
 }
 
+// Two boxes that each have a limit of their own, so that the general limit is left with no box.
+pub fn requests_with_own_limits() -> List<Problem> {
+  var problems = List<Problem>()
+  for usual in [Limit {}, Limit { least: 1 }, Limit { least: 2, most: 2 }] {
+    own = small_limits().filter(limit => limit != usual)
+    for first in own {
+      for second in own.filter(limit => limit != first) {
+        special = [SpecialBox { box: 0, limit: first }, SpecialBox { box: 1, limit: second }]
+        for item_kind in Kind.all {
+          problems.push(Problem { ..plain(4, item_kind, 2, :distinct), usual, special })
+        }
+      }
+    }
+  }
+
+  problems
+}
+
 // The items in each box.
 pub type Picture = List<List<Int>>
 
@@ -114,4 +132,17 @@ pub fn all_ways(problem: Problem) -> Set<Picture> {
   }
 
   ways
+}
+
+pub fn count_of(meant: Meaning) -> Int {
+  var problem = plain(meant.items, meant.item_kind, meant.limits.size, meant.box_kind)
+  for box, limit in meant.limits {
+    if meant.box_kind == :distinct {
+      problem.special.push(SpecialBox { box, limit })
+    } else {
+      problem.usual = limit
+    }
+  }
+
+  all_ways(problem).size
 }

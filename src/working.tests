@@ -2,7 +2,7 @@
 import ./explanation { Detail }
 import ./listener { value, words_of }
 import ./model { Meaning, Picture }
-import ./problem { Limit, Problem, SpecialBox }
+import ./problem { Limit, Problem }
 import ./solver
 
 data HeardPossibility { event: Text, leaves: Text = "", rest_count: Int = 0, choices: Int = 1 }
@@ -163,19 +163,6 @@ fn remove_items(edit left: Meaning, way: Picture, box: Int, count: Int) -> Bool 
   true
 }
 
-fn count_of(left: Meaning) -> Int {
-  var problem = model.plain(left.items, left.item_kind, left.limits.size, left.box_kind)
-  for box, limit in left.limits {
-    if left.box_kind == :distinct {
-      problem.special.push(SpecialBox { box, limit })
-    } else {
-      problem.usual = limit
-    }
-  }
-
-  model.all_ways(problem).size
-}
-
 // Returns the problem that each possibility really leaves.
 fn expect_true(step: HeardStep) -> List<Meaning> {
   whole = model.meaning(step.problem)
@@ -191,7 +178,7 @@ fn expect_true(step: HeardStep) -> List<Meaning> {
   step.possibilities.map(possibility => {
     lefts = ways.filter_map(way => left_after(possibility.event, whole, way))
     expect lefts.size == possibility.choices * possibility.rest_count
-    expect possibility.rest_count == count_of(lefts[0])
+    expect possibility.rest_count == model.count_of(lefts[0])
     lefts[0]
   })
 }
