@@ -70,7 +70,9 @@ fn Slip.apply_to_limits(self, stated: Problem) -> Problem? {
     special.push(SpecialBox { box: entry.box, limit: try @apply_to_limit(entry.limit) })
   }
 
-  stated.with_limits(try @apply_to_limit(stated.usual), special)
+  // If every box has a limit of its own, the usual one is no part of the problem.
+  usual = if stated.usual_boxes() > 0 { try @apply_to_limit(stated.usual) } else { stated.usual }
+  stated.with_limits(usual, special)
 }
 
 fn Slip.apply_to_limit(self, limit: Limit) -> Limit? {
