@@ -80,3 +80,8 @@ test "a general limit that no box has isn't blamed, and hides no cause" {
   never_empty = two_boxes.with_limits(problem.Limit {}, minimums)
   expect not suggestions(never_empty, 3).any(each => each.slips.has(:none_empty))
 }
+
+test "no cause says that no box is empty, and then lets boxes be empty" {
+  // There are 15 ways with at least 1 item in box 1 alone.
+  expect suggestions(plain(5, :identical, 3, :distinct), 15).is_empty()
+}
