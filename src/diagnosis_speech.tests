@@ -82,6 +82,23 @@ fn lead_to(stated: Problem, phrases: [Text], version: Problem, one_box: Int) -> 
   altered == model.meaning(version)
 }
 
+// Some slips say what the student believed, and the version has to bear that out.
+fn is_true_of(version: Meaning, phrase: Str) -> Bool {
+  match phrase {
+    "left out the minimum, and allowed empty boxes." => version.limits.all(each => each.least == 0)
+    "assumed that no box can be empty." => version.limits.all(each => each.least > 0)
+    "assumed that no box can hold more than one item." =>
+      version.limits.all(each => each.most is some(0 | 1))
+    "assumed that every box gets the same number of items." =>
+      version.limits.all(each => each == version.limits[0] and each.most == each.least)
+    else => match listener.words_of(phrase) {
+      ["treated", "the", "items", "as", kind, ..] => version.item_kind.name == kind
+      ["treated", "the", "boxes", "as", kind, ..] => version.box_kind.name == kind
+      else => true
+    }
+  }
+}
+
 // Checks each cause from its words alone, and returns the slips that were named.
 fn expect_true_causes(stated: Problem, given: Int, lines: [Text]) -> List<Text> {
   var named = List<Text>(), phrases = List<Text>()
@@ -93,6 +110,7 @@ fn expect_true_causes(stated: Problem, given: Int, lines: [Text]) -> List<Text> 
       version = listener.problem_in(lines[at..])
       expect model.all_ways(version).size == given
       expect any box in 0..stated.boxes { lead_to(stated, phrases, version, box) }
+      expect phrases.filter(phrase => not is_true_of(model.meaning(version), phrase)) == []
       named.append(replace(edit phrases, []))
     }
   }
