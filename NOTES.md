@@ -32,7 +32,8 @@
   then goes ahead, however large it is.
 - If its main step has more than six possibilities, `solve` reads five and totals the others.
 - `check` gives the right count after a wrong answer.
-- `check` suggests every single altered assumption that fits, or if none does, every pair. Where
-  two lead to the same problem, it names the first.
+- `check` suggests every single altered assumption that fits, or if none does, every pair that
+  doesn't contradict itself. Where two lead to the same problem, it names the first.
+- A misread minimum or maximum is tried on all the boxes at once, and not on each box by itself.
 - `check` doesn't try an altered problem that is both larger than the stated one and large in itself:
   over 1,000 items, or over about a million steps.

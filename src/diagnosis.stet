@@ -50,7 +50,7 @@ fn slip_pairs() -> List<List<Slip>> {
   var pairs = List<List<Slip>>()
   for index, first in Slip.all {
     for second in Slip.all[index + 1..] {
-      if first.topic != second.topic { pairs.push([first, second]) }
+      if not slip.contradict(first, second) { pairs.push([first, second]) }
     }
   }
 

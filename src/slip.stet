@@ -1,7 +1,6 @@
 // The assumptions that a student may have got wrong, and the problem that each one leads to.
 import ./problem { Count, Kind, Limit, Problem, SpecialBox }
 
-// Two slips on one topic would contradict each other, so they're never tried together.
 pub type Topic = numbers | items | boxes | minimum | maximum | direction | scope
 
 // Slips are applied in this order. Boxes can become identical only once their limits are alike, so
@@ -22,6 +21,15 @@ pub table Slip       | topic: Topic {
   limit_on_one_box   | :scope
   equal_shares       | :scope
   box_kind           | :boxes
+}
+
+// Two slips can't make one cause if they're on one topic, or if the second would undo what the
+// first says of every box.
+pub table contradict(first: Slip, second: Slip) -> Bool {
+  :no_minimum                 | :reversed_limits  => true
+  :none_empty or :one_per_box | :reversed_limits  => true
+  :none_empty or :one_per_box | :limit_on_one_box => true
+  _                           | _                 => first.topic == second.topic
 }
 
 // Returns none if one of the slips makes no sense for the problem, or would change nothing.
