@@ -54,3 +54,7 @@ expect_warning solve 5000 distinct items into 10 distinct boxes at least 2
 expect_warning list 1000 distinct items into 1000000 distinct boxes first 20000
 expect_warning check 5000 identical items into 50 distinct boxes at least 2000 \
   answer "$(printf '1%0300d' 0)"
+
+# A request that can't fit in memory ends in plain sentences.
+expect 3 'I had to stop, because this request needs too much memory.' \
+  list 2 distinct items into 281474976710656 distinct boxes box 281474976710656 at most 1
