@@ -58,3 +58,21 @@ expect_warning check 5000 identical items into 50 distinct boxes at least 2000 \
 # A request that can't fit in memory ends in plain sentences.
 expect 3 'I had to stop, because this request needs too much memory.' \
   list 2 distinct items into 281474976710656 distinct boxes box 281474976710656 at most 1
+
+# So does each kind of work that grows bit by bit, without first taking the machine's memory. The
+# time limit protects the machine if it does go on growing.
+for request in \
+  'solve 3 distinct items into 4000000000 distinct boxes at most 1' \
+  'solve 4000000000 identical items into 2 distinct boxes at most 3000000000' \
+  'steps 100000 distinct items into 1000 distinct boxes' \
+  'check 4000000000 identical items into 3 identical boxes answer 7' \
+  'list 4000000000 distinct items into 1 distinct box' \
+  'list 30 distinct items into 2 distinct boxes first 1000000000'
+do
+  code=0
+  STET_MEMORY=100M timeout 5 "$PROGRAM" "$request" > out 2>&1 || code=$?
+  if [ "$code" != 3 ] || [ "$(tail -n 1 out)" != 'Try again with smaller numbers.' ]; then
+    echo "$request: expected it to stop within its memory, but got $code: $(head -c 2000 out)"
+    exit 1
+  fi
+done
