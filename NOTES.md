@@ -29,7 +29,7 @@
 - A method describes only the rules that its working uses. It says to skip possibilities only if a
   limit is in force where they are tried.
 - The warning about slow work is said at most once, straight after the problem is read back. The work
-  then goes ahead, however large it is.
+  then goes ahead, however long it takes.
 - If its main step has more than six possibilities, `solve` reads five and totals the others.
 - `check` gives the right count after a wrong answer.
 - `check` suggests every single altered assumption that fits, or if none does, every pair that

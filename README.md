@@ -30,19 +30,23 @@ Items and boxes are each `distinct` or `identical`. A limit is `at least`, `at m
 and then a number. Limits for every box come first. Limits after `box 2` are for that box alone.
 Numbers may be in Western or Arabic-Indic digits.
 
-The exit code is 0 for success, 1 for a wrong answer, and 2 for a request that wasn't understood.
+The exit code is 0 for success, 1 for a wrong answer, 2 for a request that wasn't understood, and 3
+for one that needs too much memory.
 
 Counts are exact, however many digits they have. Textbook problems take well under a second. 2,000
 distinct items in 10 distinct boxes, with at least 2 in each, take about 15 seconds.
 
 The command warns you before a count, a listing or a search for a misunderstanding that may be slow.
 It goes by an estimate, so some quick work gets a warning, and a wait of a few seconds may not.
-After a warning, a very large request can run out of memory, and stop with a technical message.
+
+A request may use about half of the machine's memory, or half of `STET_MEMORY` if you set that to a
+size such as `4G`. If it needs more, you hear a few lines of technical report, and then "I had to
+stop, because this request needs too much memory."
 
 ## What is proved
 
 These hold for problems of every size. They start from the problem as it was understood, and don't
-say that the command finishes.
+say that the command finishes, or has enough memory to.
 
 - The count is the true number of ways. src/ways.stet defines that number with no recurrence, and
   proves that it leaves out no way and counts none twice.
@@ -80,6 +84,7 @@ checks never fail is only tested.
 - That sentences have at most 20 words and no symbols or columns, and that `steps` never uses a
   count before working it out.
 - That a misunderstanding which gives your number is found.
-- That slow work gets its warning, on a few requests of each kind.
+- That slow work gets its warning, and that work stops when it needs too much memory, on a few
+  requests of each kind.
 
 It has not been tried with a real screen reader.

@@ -2,6 +2,8 @@
 //
 // The only module that reads arguments or prints.
 import io
+import runtime
+import tasks
 import ./diagnosis
 import ./diagnosis_speech
 import ./effort
@@ -16,6 +18,7 @@ import ./ways { number_of_ways }
 
 const wrong_answer: u8 = 1
 const not_understood: u8 = 2
+const too_large: u8 = 3
 
 spec fn is_said(sentence: [u8]) -> Bool {
   any Console.print(line) returned _ { line == sentence }
@@ -71,8 +74,24 @@ fn work(problem: Problem, task: Task) -> u8 {
   0
 }
 
+// Left to itself, the work could take all of the machine's memory, and be killed without a word.
+// Half is left for the student's other programs, such as the screen reader.
+fn work_within_memory(problem: Problem, task: Task) -> u8 {
+  claim result == too_large or any work(stated, wanted) returned code {
+    stated == problem and wanted == task and result == code
+  }
+
+  limits = tasks.Limits { memory: (runtime.read(:memory_limit) else Size.max_items()) / 2 }
+  tasks.isolated(limits, f: () => work(problem, task)) catch stop {
+    if stop.reason is not :memory { panic("the work stopped before its end") }
+    io.print_error("I had to stop, because this request needs too much memory.")
+    io.print_error("Try again with smaller numbers.")
+    too_large
+  }
+}
+
 fn main() -> u8 {
-  claim every work returned code { result == code }
+  claim every work_within_memory returned code { result == code }
 
   sentence = Env.args().map(argument => "{argument}").join(" ")
   asked = request.parse(sentence) catch refusal {
@@ -86,6 +105,6 @@ fn main() -> u8 {
       Console.print(request.help)
       0
     }
-    :work(problem, task) => work(problem, task)
+    :work(problem, task) => work_within_memory(problem, task)
   }
 }
