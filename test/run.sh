@@ -36,24 +36,34 @@ test "$(grep '^Case ' out | cut -d. -f2- | LC_ALL=C sort -u | wc -l)" -eq 115975
 expect 0 'Here is the full list, with 3 cases.' \
   list 3 identical items into 281474976710656 identical boxes
 
-# A warning has to come through a pipe before the slow work. That work is stopped once it has.
-expect_warning() {
+# Takes a line's number and its words, which have to come through a pipe before the slow work that
+# follows. That work is stopped once they have.
+expect_promptly() {
+  line_number=$1
+  expected_line=$2
+  shift 2
   rm -f pipe
   mkfifo pipe
   timeout 10 "$PROGRAM" "$@" > pipe &
-  third_line=$(sed -n '3{p;q;}' pipe)
+  line=$(sed -n "$line_number{p;q;}" pipe)
   kill $! 2> /dev/null || true
   wait $! 2> /dev/null || true
-  if [ "$third_line" != 'This problem is large, so it may take a while.' ]; then
-    echo "$*: expected a warning, but got '$third_line'"
+  if [ "$line" != "$expected_line" ]; then
+    echo "$*: expected '$expected_line' at once, but got '$line'"
     exit 1
   fi
 }
+
+expect_warning() { expect_promptly 3 'This problem is large, so it may take a while.' "$@"; }
 
 expect_warning solve 5000 distinct items into 10 distinct boxes at least 2
 expect_warning list 1000 distinct items into 1000000 distinct boxes first 20000
 expect_warning check 5000 identical items into 50 distinct boxes at least 2000 \
   answer "$(printf '1%0300d' 0)"
+
+# The search for a cause takes over a minute here, and the verdict and the answer don't wait for it.
+expect_promptly 6 'The answer is 0 ways.' \
+  check 5000 identical items into 50 distinct boxes at least 2000 answer "$(printf '1%0300d' 0)"
 
 # A request that can't fit in memory ends in plain sentences.
 expect 3 'I had to stop, because this request needs too much memory.' \
