@@ -48,6 +48,13 @@ fn work(problem: Problem, task: Task) -> u8 {
 
   claim before speech.answer(count) { count.value() == right }
 
+  // The search for a cause may be slow, or be stopped, so the verdict doesn't wait for it.
+  claim before diagnosis.suggest(_, _, _) {
+    task is :check(given)
+      and is_said(diagnosis_speech.verdict_sentence(given.value(), right))
+      and is_said(speech.answer_sentence(right))
+  }
+
   // No version is read out unless it has the student's number.
   claim before diagnosis_speech.describe_version(altered) {
     task is :check(given) and number_of_ways(altered.problem) == given.value()
