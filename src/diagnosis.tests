@@ -1,8 +1,7 @@
 import ./model { plain, special_box }
 
 fn suggestions(stated: Problem, answer: Size) -> List<Suggestion> {
-  :wrong(found) = judge(solver.solve(stated), Nat.from_u64(u64(answer))) else panic("it's right")
-  found
+  find_causes(stated, Nat.from_u64(u64(answer)))
 }
 
 fn suggests(stated: Problem, answer: Size, slips: [Slip]) -> Bool {
@@ -44,17 +43,12 @@ test "a number that is merely close gets no suggestion" {
   expect suggestions(plain(6, :identical, 3, :distinct), each(728, 730)).is_empty()
 }
 
-test "trying everything confirms each verdict and each suggestion" {
+test "trying everything confirms each suggestion" {
   for small in model.small_problems(4, 3) {
     right = model.all_ways(small).size
     for answer in [0, 1, 3, 6, right, right + 1] {
-      match judge(solver.solve(small), Nat.from_u64(u64(answer))) {
-        :right => expect answer == right
-        :wrong(found) => {
-          expect answer != right
-          expect found.all(each => model.all_ways(each.altered.problem).size == answer)
-        }
-      }
+      expect suggestions(small, answer)
+        .all(each => model.all_ways(each.altered.problem).size == answer)
     }
   }
 }

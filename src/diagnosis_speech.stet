@@ -1,6 +1,6 @@
 // Tells the student the verdict, and where the reasoning may have gone astray.
 import big { Nat }
-import ./diagnosis { Suggestion, Verdict }
+import ./diagnosis { Suggestion }
 import ./problem { Problem }
 import ./solver { Solution }
 import ./speech { number }
@@ -11,28 +11,33 @@ pub spec fn verdict_sentence(answer: Int, right: Int) -> [u8] {
   "Your answer of " + decimal_with_commas(answer) + " is " + verdict + "."
 }
 
-pub fn speak(solution: Solution, answer: Nat, verdict: Verdict) -> List<Text> {
+pub fn verdict(solution: Solution, answer: Nat) -> List<Text> {
   spec right = number_of_ways(solution.problem)
-  proved require (verdict is :right) == (answer.value() == right)
   claim result.first() is some(line) and line == verdict_sentence(answer.value(), right)
-  claim verdict is :right or any line in result { line == speech.answer_sentence(right) }
+  claim answer.value() == right or any line in result { line == speech.answer_sentence(right) }
 
-  :wrong(suggestions) = verdict else return ["Your answer of {number(answer)} is correct."]
+  order = answer.compare(solution.count)
+  if order == 0 { return ["Your answer of {number(answer)} is correct."] }
 
-  direction = if answer.compare(solution.count) > 0 { "high" } else { "low" }
+  direction = if order > 0 { "high" } else { "low" }
   var lines: List<Text> = ["Your answer of {number(answer)} is too {direction}."]
   lines.append(speech.answer(solution.count))
+  lines
+}
+
+pub fn causes(stated: Problem, suggestions: [Suggestion]) -> List<Text> {
   if suggestions.is_empty() {
-    lines.push("None of the altered assumptions that I tried gives your number.")
-    lines.push("To compare your working with mine, use the command word steps.")
-    return lines
+    return [
+      "None of the altered assumptions that I tried gives your number.",
+      "To compare your working with mine, use the command word steps.",
+    ]
   }
 
-  causes = speech.counted(suggestions.size, "possible cause", "possible causes")
-  lines.push("I found {causes}.")
+  how_many = speech.counted(suggestions.size, "possible cause", "possible causes")
+  var lines: List<Text> = ["I found {how_many}."]
   for index, suggestion in suggestions {
     if suggestions.size > 1 { lines.push("Cause {speech.label(index)}.") }
-    lines.append(describe(solution.problem, suggestion))
+    lines.append(describe(stated, suggestion))
   }
 
   lines.push("Numbers can match by chance, so take this as a clue.")

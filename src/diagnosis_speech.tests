@@ -4,13 +4,22 @@ import ./problem { Limit }
 import ./slip
 import ./solver
 
-test "every verdict is speakable, and each cause ends with the student's own number" {
+// What follows the problem, when a student checks this number.
+fn heard(solution: Solution, given: Int) -> List<Text> {
+  answer = Nat.from_u64(u64(given))
+  said = verdict(solution, answer)
+  if answer == solution.count { return said }
+  said + causes(solution.problem, diagnosis.find_causes(solution.problem, answer))
+}
+
+test "every verdict is true and speakable, and each cause ends with the student's own number" {
   for small in model.small_problems(4, 3) {
     solution = solver.solve(small)
-    for given in [0, 1, 3, 6] {
-      answer = Nat.from_u64(u64(given))
-      lines = speak(solution, answer, diagnosis.judge(solution, answer))
+    right = model.all_ways(small).size
+    for given in [0, 1, 3, 6, right, right + 1] {
+      lines = heard(solution, given)
       listener.expect_speakable(lines)
+      expect lines[0].ends_with(" is correct.") == (given == right)
       expect lines.count(line => line.starts_with("You may have "))
         == lines.count(line => line.starts_with("That version has {given} way"))
     }
@@ -130,9 +139,8 @@ test "the version that is heard has the student's number, and follows from the s
     solution = solver.solve(small)
     right = model.all_ways(small).size
     for given in Set.of(diagnosis.all_guesses(small).map(guess => model.all_ways(guess).size)) {
-      answer = Nat.from_u64(u64(given))
-      lines = speak(solution, answer, diagnosis.judge(solution, answer))
-      verdict = if given > right {
+      lines = heard(solution, given)
+      judged = if given > right {
         "too high"
       } else if given < right {
         "too low"
@@ -140,7 +148,7 @@ test "the version that is heard has the student's number, and follows from the s
         "correct"
       }
 
-      expect lines[0] == "Your answer of {given} is {verdict}."
+      expect lines[0] == "Your answer of {given} is {judged}."
       if given != right { expect lines[1].starts_with("The answer is {right} way") }
       named.extend(expect_true_causes(small, given, lines))
     }
@@ -168,7 +176,9 @@ test "a student who makes one slip hears the version that they solved, with one 
     for mistake in slip.Slip.all.filter(each => could_make(small, each)) {
       solved = mistaken(model.meaning(small), "{mistake.phrase(small)}.", one_box) else continue
       answer = Nat.from_u64(u64(model.count_of(solved)))
-      :wrong(found) = diagnosis.judge(solution, answer) else continue
+      if answer == solution.count { continue }
+
+      found = diagnosis.find_causes(small, answer)
       expect found.count(each => model.meaning(each.altered.problem) == solved) == 1
       expect found.all(each => each.slips.size == 1)
     }

@@ -30,9 +30,16 @@ fn say(lines: [Text]) {
   for line in lines { Console.print(line) }
 }
 
-fn warn() {
-  say(["This problem is large, so it may take a while.", "To stop, press Control C."])
+// For lines that come before slow work. A pipe would otherwise hold them back until it had ended.
+fn say_at_once(lines: [Text]) {
+  claim every line in lines { is_said(line) }
+
+  say(lines)
   _ = Stdout.flush()
+}
+
+fn warn() {
+  say_at_once(["This problem is large, so it may take a while.", "To stop, press Control C."])
 }
 
 fn work(problem: Problem, task: Task) -> u8 {
@@ -72,9 +79,11 @@ fn work(problem: Problem, task: Task) -> u8 {
     :list(wanted) =>
       listing_speech.speak(solution, listing.list(solution, wanted), lines => say(lines))
     :check(answer) => {
-      verdict = diagnosis.judge(solution, answer)
-      say(diagnosis_speech.speak(solution, answer, verdict))
-      if verdict is not :right { return wrong_answer }
+      say_at_once(diagnosis_speech.verdict(solution, answer))
+      if answer.compare(solution.count) != 0 {
+        say(diagnosis_speech.causes(problem, diagnosis.find_causes(problem, answer)))
+        return wrong_answer
+      }
     }
   }
 
