@@ -18,3 +18,9 @@ test is_slow_after_count {
   "check 23 distinct 365 distinct boxes answer 7"                           => false
   "check 3 distinct 4000000000 distinct boxes answer 7"                     => false
 }
+
+test "many altered problems can be slow together, though each is quick" {
+  expect is_slow_after_count(
+    "check 3 distinct 98482 distinct boxes at most 1 box 2 at most 3 answer 1910237407231209"
+  )
+}
