@@ -1,3 +1,7 @@
+import big { Nat }
+import ./model
+import ./problem { Kind }
+
 // Whether a request's count is quick, and what follows it isn't.
 fn is_slow_after_count(sentence: Str) -> Bool {
   :work(stated, task) = request.parse(sentence) else panic("nothing asked for help")
@@ -23,4 +27,22 @@ test "many altered problems can be slow together, though each is quick" {
   expect is_slow_after_count(
     "check 3 distinct 98482 distinct boxes at most 1 box 2 at most 3 answer 1910237407231209"
   )
+}
+
+fn is_warned_of(stated: Problem, task: Task) -> Bool {
+  count_may_be_slow(stated) or task_may_be_slow(solver.solve(stated), task)
+}
+
+// This counts the steps that are really worked, so it doesn't share a mistake with the estimate.
+test "the largest check with no warning takes at most two million steps" {
+  set_time_limit(120s)
+  task = Task.check(Nat.from_u64(1 << 63))
+  var stated = model.plain(each(1, 3), each(Kind.all), 1_000, :distinct, each(0, 1), 2)
+  loop {
+    larger = Problem { ..stated, boxes: stated.boxes * 5 / 4 }
+    if is_warned_of(larger, task) { break }
+    stated = larger
+  }
+
+  expect diagnosis.all_guesses(stated).sum(guess => solver.solve(guess).counts.size) <= 2_000_000
 }
