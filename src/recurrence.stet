@@ -67,11 +67,12 @@ pub fn rule_for(problem: Problem) -> Rule {
 
 // Roughly how many smaller problems have to be counted.
 pub fn estimated_steps(problem: Problem) -> i128 {
+  item_counts = i128(problem.items) + 1  // A smaller problem may have no items.
   match rule_for(problem) {
     :impossible | :no_items | :one_box => 1
-    :product => problem.items
-    _ if problem.box_kind == :identical => i128(problem.items) * min(problem.boxes, problem.items)
-    else => i128(problem.items) * problem.boxes
+    :product => item_counts
+    _ if problem.box_kind == :identical => item_counts * min(problem.boxes, problem.items)
+    else => item_counts * problem.boxes
   }
 }
 
