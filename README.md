@@ -48,16 +48,18 @@ stop, because this request needs too much memory."
 These hold for problems of every size. They start from the problem as it was understood, and don't
 say that the command finishes, or has enough memory to.
 
+- The problem that is worked is the one that was understood.
 - The count is the true number of ways. src/ways.stet defines that number with no recurrence, and
   proves that it leaves out no way and counts none twice.
 - Every step's count is the true number of ways for that step's problem. Its products and their total
   are exact, and it uses the counts that the other steps give. The main step gives the answer.
 - `solve`, `steps` and `list` print "The answer is", with the true number.
 - `check` prints "correct", "too high" or "too low" as your answer compares with the true number.
-  It exits with 1 for a wrong answer, and with 0 for a right one.
+  It prints that and the true number before it looks for a cause. It exits with 1 for a wrong answer
+  and with 0 for a right one, unless it stops with 3. That 3 means a lack of memory is only tested.
 - A version of the problem is suggested only if its true number of ways is exactly your number.
-  The items, boxes and limits after "In that version" are taken from that same version. Putting them
-  into words is only tested.
+  The items, boxes and limits after "In that version" are taken from that same version, and all its
+  lines are printed. Putting them into words is only tested.
 
 ## What is checked on every run
 
@@ -66,9 +68,10 @@ say that the command finishes, or has enough memory to.
 - Every listed case places all the items and keeps to each box's limits.
 - No two listed cases are the same, even if identical boxes are moved around.
 
-It is proved that no listing gets past these checks unless all three hold, and that no way is then
-missing from a full one. If a check failed, the command would stop before reading any case. That the
-checks never fail is only tested.
+It is proved that no listing gets past these checks unless all three hold, that no way is then
+missing from a full one, and that only a listing which has passed is handed on to be read out. If a
+check failed, the command would stop before reading any case. That the checks never fail is only
+tested.
 
 ## What is only tested
 
@@ -83,7 +86,8 @@ checks never fail is only tested.
   copy, so a change is noticed, but only a person can judge whether they explain well.
 - That sentences have at most 20 words and no symbols or columns, and that `steps` never uses a
   count before working it out.
-- That a misunderstanding which gives your number is found.
+- That a misunderstanding which gives your number is found, and that each one that is named changes
+  the problem, and is true of the version that follows it.
 - That slow work gets its warning, and that work stops when it needs too much memory, on a few
   requests of each kind.
 

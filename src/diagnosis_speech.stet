@@ -26,6 +26,10 @@ pub fn verdict(solution: Solution, answer: Nat) -> List<Text> {
 }
 
 pub fn causes(stated: Problem, suggestions: [Suggestion]) -> List<Text> {
+  claim every describe_version returned version {
+    every line in version { result.has(line) }
+  }
+
   if suggestions.is_empty() {
     return [
       "None of the altered assumptions that I tried gives your number.",
@@ -46,6 +50,10 @@ pub fn causes(stated: Problem, suggestions: [Suggestion]) -> List<Text> {
 }
 
 fn describe(stated: Problem, suggestion: Suggestion) -> List<Text> {
+  claim every describe_version returned version {
+    every line in version { result.has(line) }
+  }
+
   var lines = List<Text>()
   for index, slip in suggestion.slips {
     lines.push("You may {if index == 0 { "have" } else { "also have" }} {slip.phrase(stated)}.")

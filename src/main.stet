@@ -46,6 +46,8 @@ fn work(problem: Problem, task: Task) -> u8 {
   spec right = number_of_ways(problem)
   claim result == if task is :check(given) and given.value() != right { wrong_answer } else { 0 }
 
+  claim every line in speech.statement(problem) { is_said(line) }
+
   // The student hears the true number of ways, or a true verdict.
   claim if task is :explain(_) { is_said(speech.answer_sentence(right)) }
   claim if task is :list(_) { is_said(speech.answer_sentence(right)) }
@@ -54,6 +56,13 @@ fn work(problem: Problem, task: Task) -> u8 {
   }
 
   claim before speech.answer(count) { count.value() == right }
+
+  // The only listing that is read out is the one that passed its checks, for this problem.
+  claim before listing_speech.speak(spoken, listed, _) {
+    spoken.problem == problem and any listing.list(solved, most) returned checked {
+      solved.problem == problem and task == :list(most) and checked == listed
+    }
+  }
 
   // The search for a cause may be slow, or be stopped, so the verdict doesn't wait for it.
   claim before diagnosis.suggest(_, _, _) {
@@ -65,6 +74,11 @@ fn work(problem: Problem, task: Task) -> u8 {
   // No version is read out unless it has the student's number.
   claim before diagnosis_speech.describe_version(altered) {
     task is :check(given) and number_of_ways(altered.problem) == given.value()
+  }
+
+  // Each version is read out whole.
+  claim after diagnosis_speech.describe_version returned lines {
+    every line in lines { is_said(line) }
   }
 
   say(speech.statement(problem))
@@ -107,6 +121,13 @@ fn work_within_memory(problem: Problem, task: Task) -> u8 {
 }
 
 fn main() -> u8 {
+  // A request that is understood is worked just as it was understood, and gives the exit code.
+  claim request.parse called
+  claim after request.parse returned understood {
+    if understood is :work(stated, wanted) { work_within_memory(stated, wanted) called }
+  }
+
+  claim before work_within_memory(stated, wanted) { request.parse returned :work(stated, wanted) }
   claim every work_within_memory returned code { result == code }
 
   sentence = Env.args().map(argument => "{argument}").join(" ")
