@@ -6,6 +6,14 @@
 - Does "limits per box" mean one limit for all boxes, or one for each? Both are accepted. A limit
   for a single box is refused if the boxes are identical, since it would tell that box apart.
 - How small is a "small case"? A listing stops after 50 cases unless the student asks for more.
+- Should "at most 1" have the textbook's own rule, the falling factorial? For now the boxes are filled
+  one at a time. That is exact, but 3 items in a million boxes take seconds, and in billions of boxes
+  they run out of memory.
+- May a request use half of the machine's memory? One that needs more is stopped, and the runtime
+  prints a technical report before the plain sentences. Refusing by an estimate would avoid that
+  report, but would also refuse some requests that fit.
+- Is a warning by estimate good enough? It's sometimes needless, and a wait of about two seconds may
+  have none. A warning by the clock would be exact, but would make the output depend on the machine.
 
 ## Rules that must always hold
 1. The count that I hear is exactly the number of ways for the problem that I stated.
