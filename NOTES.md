@@ -44,4 +44,4 @@
   doesn't contradict itself. Where two lead to the same problem, it names the first.
 - A misread minimum or maximum is tried on all the boxes at once, and not on each box by itself.
 - `check` doesn't try an altered problem that is both larger than the stated one and large in itself:
-  over 1,000 items, or over about a million steps.
+  over 1,000 items, or over about two million steps.

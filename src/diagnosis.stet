@@ -66,5 +66,5 @@ fn suggest(stated: Problem, candidates: [List<Slip>], answer: Nat) -> List<Sugge
 // numbers swapped, the count would run out of memory before any cause was spoken.
 fn is_affordable(stated: Problem, guess: Problem) -> Bool {
   guess.items <= max(stated.items, 1_000)
-    and recurrence.estimated_steps(guess) <= max(recurrence.estimated_steps(stated), 1_000_000)
+    and recurrence.estimated_steps(guess) <= max(recurrence.estimated_steps(stated), 2_000_000)
 }

@@ -79,3 +79,9 @@ test "no cause says that no box is empty, and then lets boxes be empty" {
   // There are 15 ways with at least 1 item in box 1 alone.
   expect suggestions(plain(5, :identical, 3, :distinct), 15).is_empty()
 }
+
+test "an altered problem is tried if its items times its boxes is at most a million" {
+  (items, boxes) = each((1, 1_000_000), (3, 333_333), (1_000, 1_000))
+  stated = plain(items, :distinct, boxes, :distinct)
+  expect all_guesses(stated).has(plain(items, :identical, boxes, :distinct))
+}
