@@ -87,7 +87,7 @@ tested.
 - That sentences have at most 20 words and no symbols or columns, and that `steps` never uses a
   count before working it out.
 - That a misunderstanding which gives your number is found, and that each one that is named changes
-  the problem, and is true of the version that follows it.
+  the problem, and doesn't contradict the version that follows it.
 - That slow work gets its warning, and that work stops when it needs too much memory, on a few
   requests of each kind.
 
