@@ -1,19 +1,7 @@
 # Notes
 
 ## Open questions
-- Do the students want Arabic sentences? The spec doesn't name a language, so the command speaks
-  English. It reads numbers in Arabic-Indic digits too.
-- Does "limits per box" mean one limit for all boxes, or one for each? Both are accepted. A limit
-  for a single box is refused if the boxes are identical, since it would tell that box apart.
-- How small is a "small case"? A listing stops after 50 cases unless the student asks for more.
-- Should "at most 1" have the textbook's own rule, the falling factorial? For now the boxes are filled
-  one at a time. That is exact, but 3 items in a million boxes take seconds, and in billions of boxes
-  they run out of memory.
-- May a request use half of the machine's memory? One that needs more is stopped, and the runtime
-  prints a technical report before the plain sentences. Refusing by an estimate would avoid that
-  report, but would also refuse some requests that fit.
-- Is a warning by estimate good enough? It's sometimes needless, and a wait of about two seconds may
-  have none. A warning by the clock would be exact, but would make the output depend on the machine.
+None.
 
 ## Rules that must always hold
 1. The count that I hear is exactly the number of ways for the problem that I stated.
@@ -24,18 +12,28 @@
    the same. A partial listing is never called full.
 5. A misunderstanding is suggested only if it gives my number exactly.
 6. A right answer is never called wrong, and a wrong one is never called right.
+7. With the falling factorial alone, the working has at most one step more than I have items,
+   however many boxes there are.
+8. A formula that I hear works out to the count that I heard.
 
 ## Other rules
+- The sentences are in English.
 - The order of items inside a box never matters.
 - Zero items and zero boxes are allowed. Placing no items is 1 way, unless a box has a minimum.
 - Limits that the items can't meet give 0 ways, with the reason. A minimum above its maximum, or a
   bound that's given twice, is refused.
 - A single box's minimum or maximum replaces the general one, and the box keeps the other bound.
+- A limit for a single box is refused if the boxes are identical, since it would tell that box apart.
 - A number of items, boxes or cases, or a limit, is at most 2 to the power 48. An answer has no limit.
 - `different` and `distinguishable` mean distinct, and `indistinguishable` means identical. `with`,
   `and` and `holds` may join limits. Any other unexpected word is refused.
+- Distinct items in distinct boxes that each hold at most 1, with no minimum, are explained by the
+  falling factorial, even inside another working. Problems with no items, one box or too many items
+  have their own sentences.
+- If the falling factorial is its main step, `solve` says a formula, such as "10 factorial divided by
+  7 factorial", or "4 factorial" for as many items as boxes. `steps` says no formula.
 - A method describes only the rules that its working uses. It says to skip possibilities only if a
-  limit is in force where they are tried.
+  limit is in force where they are tried. The falling factorial has no possibilities.
 - The warning about slow work is said at most once, straight after the problem is read back. The work
   then goes ahead, however long it takes.
 - If its main step has more than six possibilities, `solve` reads five and totals the others.
