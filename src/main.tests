@@ -177,3 +177,11 @@ test "a jumbled request is either worked or refused in plain sentences" (
   :work(stated, _) = asked else panic("nothing asked for help")
   explanation.explain(solver.solve(stated), :every_step, lines => listener.expect_speakable(lines))
 }
+
+test "three birthdays that all differ take four steps" with scenarios {
+  with_tool(() => {
+    expect run_command("steps 3 distinct items into 365 distinct boxes at most 1").stdout
+      .lines()
+      .has("The working has 4 steps.")
+  })
+}
