@@ -1,6 +1,6 @@
 // Counts the ways for a problem, by first counting each smaller problem that it depends on.
 import big { Nat }
-import ./problem { Problem }
+import ./problem { Limit, Problem }
 import ./recurrence { Branch, Rule }
 import ./ways { number_of_ways }
 
@@ -80,8 +80,19 @@ pub fn solve_up_to(problem: Problem, ceiling: Nat?) -> Solution? {
   Solution { problem, count, counts }
 }
 
+// Like seating people in chairs.
+spec fn is_seating(problem: Problem) -> Bool {
+  problem.item_kind == :distinct
+    and problem.box_kind == :distinct
+    and problem.special.is_empty()
+    and problem.usual == Limit { most: 1 }
+}
+
 pub fn solve(problem: Problem) -> Solution {
   claim result.problem == problem
+
+  // The working doesn't grow with the number of boxes.
+  claim if is_seating(problem) { result.counts.size <= problem.items + 1 }
 
   solve_up_to(problem, none) else panic("there is no ceiling to pass")
 }
