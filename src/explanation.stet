@@ -46,7 +46,8 @@ fn method_lines(solution: Solution) -> List<Text> {
 }
 
 fn has_possibilities(rule: Rule) -> Bool {
-  rule is not :impossible | :no_items | :one_box | :product | :set_aside | :spare_boxes
+  rule is not :impossible | :no_items | :one_box | :product | :falling_factorial | :set_aside
+    | :spare_boxes
 }
 
 fn main_step_lines(solution: Solution) -> List<Text> {
@@ -73,7 +74,7 @@ fn step_lines(step: Step, detail: Detail) -> List<Text> {
     :impossible => [why_impossible(problem)]
     :no_items => ["There is nothing to place."]
     :one_box => ["Everything goes in that box."]
-    :product | :set_aside | :spare_boxes => term_lines(problem, step.terms[0])
+    :product | :falling_factorial | :set_aside | :spare_boxes => term_lines(problem, step.terms[0])
     else => possibility_lines(step, detail)
   })
 

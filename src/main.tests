@@ -180,8 +180,173 @@ test "a jumbled request is either worked or refused in plain sentences" (
 
 test "three birthdays that all differ take four steps" with scenarios {
   with_tool(() => {
-    expect run_command("steps 3 distinct items into 365 distinct boxes at most 1").stdout
-      .lines()
-      .has("The working has 4 steps.")
+    asked = "steps 3 distinct items into 365 distinct boxes at most 1"
+    expect run_command(asked) == CommandResult {
+      stdout: """
+        The problem is to put 3 distinct items into 365 distinct boxes.
+        Each box holds at most 1 item.
+        The answer is 48,228,180 ways.
+        Here is the method.
+        When the only limit is at most 1 item per box, use the falling factorial.
+        The last item can go in any box, and then that box is full.
+        So multiply the number of boxes by the ways to put the other items in the other boxes.
+        With no items to place, there is nothing to choose, and that is 1 way.
+        The working has 4 steps.
+        Step 1.
+        Consider 0 items in 362 boxes, with at most 1 item per box.
+        There is nothing to place.
+        This step gives 1 way.
+        Step 2.
+        Consider 1 item in 363 boxes, with at most 1 item per box.
+        Place the last item.
+        There are 363 choices for its box.
+        That leaves 0 items in 362 boxes, with at most 1 item per box.
+        That simpler problem has 1 way.
+        363 times 1 is 363.
+        This step gives 363 ways.
+        Step 3.
+        Consider 2 items in 364 boxes, with at most 1 item per box.
+        Place the last item.
+        There are 364 choices for its box.
+        That leaves 1 item in 363 boxes, with at most 1 item per box.
+        That simpler problem has 363 ways.
+        364 times 363 is 132,132.
+        This step gives 132,132 ways.
+        Step 4.
+        Consider 3 items in 365 boxes, with at most 1 item per box.
+        Place the last item.
+        There are 365 choices for its box.
+        That leaves 2 items in 364 boxes, with at most 1 item per box.
+        That simpler problem has 132,132 ways.
+        365 times 132,132 is 48,228,180.
+        This step gives 48,228,180 ways.
+        So the answer is 48,228,180 ways.
+
+        """,
+    }
+  })
+}
+
+test "as many items as boxes start from one box" with scenarios {
+  with_tool(() => {
+    asked = "steps 3 distinct items into 3 distinct boxes at most 1"
+    expect run_command(asked) == CommandResult {
+      stdout: """
+        The problem is to put 3 distinct items into 3 distinct boxes.
+        Each box holds at most 1 item.
+        The answer is 6 ways.
+        Here is the method.
+        When the only limit is at most 1 item per box, use the falling factorial.
+        The last item can go in any box, and then that box is full.
+        So multiply the number of boxes by the ways to put the other items in the other boxes.
+        With only one box, all the items go in it, and that is 1 way.
+        The working has 3 steps.
+        Step 1.
+        Consider 1 item in 1 box, with at most 1 item per box.
+        Everything goes in that box.
+        This step gives 1 way.
+        Step 2.
+        Consider 2 items in 2 boxes, with at most 1 item per box.
+        Place the last item.
+        There are 2 choices for its box.
+        That leaves 1 item in 1 box, with at most 1 item per box.
+        That simpler problem has 1 way.
+        2 times 1 is 2.
+        This step gives 2 ways.
+        Step 3.
+        Consider 3 items in 3 boxes, with at most 1 item per box.
+        Place the last item.
+        There are 3 choices for its box.
+        That leaves 2 items in 2 boxes, with at most 1 item per box.
+        That simpler problem has 2 ways.
+        3 times 2 is 6.
+        This step gives 6 ways.
+        So the answer is 6 ways.
+
+        """,
+    }
+  })
+}
+
+test "a special box is filled before the falling factorial takes over" with scenarios {
+  with_tool(() => {
+    asked = "solve 3 distinct items into 5 distinct boxes at most 1 box 2 at most 2"
+    expect run_command(asked) == CommandResult {
+      stdout: """
+        The problem is to put 3 distinct items into 5 distinct boxes.
+        Box 2 holds at most 2 items.
+        Each remaining box holds at most 1 item.
+        The answer is 72 ways.
+        Here is the method.
+        While some box has a limit, fill the boxes one at a time.
+        Take one box, and try each number of items that it may hold.
+        The items are distinct, so count the choices of which items go in.
+        Multiply by the ways to put the other items in the other boxes.
+        Add those products.
+        When the only limit is at most 1 item per box, use the falling factorial.
+        The last item can go in any box, and then that box is full.
+        So multiply the number of boxes by the ways to put the other items in the other boxes.
+        With no items to place, there is nothing to choose, and that is 1 way.
+        Skip any possibility that would break a limit.
+        Here is the main step.
+        Consider 3 items in 5 boxes, with limits that differ.
+        Box 2 holds at most 2 items.
+        Each remaining box holds at most 1 item.
+        There are 3 possibilities.
+        Possibility 1.
+        Box 2 gets 0 items.
+        That leaves 3 items in 4 boxes, with at most 1 item per box.
+        That simpler problem has 24 ways.
+        Possibility 2.
+        Box 2 gets 1 item.
+        The number of choices is 3 choose 1, which is 3.
+        That leaves 2 items in 4 boxes, with at most 1 item per box.
+        That simpler problem has 12 ways.
+        3 times 12 is 36.
+        Add to the total so far. 24 plus 36 is 60.
+        Possibility 3.
+        Box 2 gets 2 items.
+        The number of choices is 3 choose 2, which is 3.
+        That leaves 1 item in 4 boxes, with at most 1 item per box.
+        That simpler problem has 4 ways.
+        3 times 4 is 12.
+        Add to the total so far. 60 plus 12 is 72.
+        This step gives 72 ways.
+        So the answer is 72 ways.
+
+        """,
+    }
+  })
+}
+
+test "exactly 1 in each box is still filled a box at a time" with scenarios {
+  with_tool(() => {
+    asked = "solve 4 distinct items into 4 distinct boxes exactly 1"
+    expect run_command(asked) == CommandResult {
+      stdout: """
+        The problem is to put 4 distinct items into 4 distinct boxes.
+        Each box holds exactly 1 item.
+        The answer is 24 ways.
+        Here is the method.
+        While some box has a limit, fill the boxes one at a time.
+        Take one box, and try each number of items that it may hold.
+        The items are distinct, so count the choices of which items go in.
+        Multiply by the ways to put the other items in the other boxes.
+        Add those products.
+        With only one box, all the items go in it, and that is 1 way.
+        Skip any possibility that would break a limit.
+        Here is the main step.
+        Consider 4 items in 4 boxes, with exactly 1 item per box.
+        There is only one possibility.
+        The last box gets 1 item.
+        The number of choices is 4 choose 1, which is 4.
+        That leaves 3 items in 3 boxes, with exactly 1 item per box.
+        That simpler problem has 6 ways.
+        4 times 6 is 24.
+        This step gives 24 ways.
+        So the answer is 24 ways.
+
+        """,
+    }
   })
 }

@@ -45,6 +45,11 @@ fn sentences(rule: Rule) -> List<Text> {
       "The last item can go in any box, wherever the other items are.",
       "So multiply the number of boxes by the ways to place the other items.",
     ]
+    :falling_factorial => [
+      "When the only limit is at most 1 item per box, use the falling factorial.",
+      "The last item can go in any box, and then that box is full.",
+      "So multiply the number of boxes by the ways to put the other items in the other boxes.",
+    ]
     :onto => [
       "When the only limit is that no box is empty, use the recurrence for onto functions.",
       "The last item is either alone or sharing a box.",

@@ -29,6 +29,9 @@ fn can_open(stated: Problem, sentence: Str) -> Bool {
     "With no limits" => limits.all(limit => limit == Limit {})
     "When the only limit is that no box is empty" | "With no box empty" =>
       limits.all(limit => limit == Limit { least: 1 })
+    "When the only limit is at most 1 item per box" => stated.item_kind == :distinct
+      and stated.box_kind == :distinct
+      and limits.all(limit => limit == Limit { most: 1 })
     "The boxes are identical" => stated.box_kind == :identical
     "Items and boxes are both identical" =>
       stated.item_kind == :identical and stated.box_kind == :identical
@@ -122,6 +125,15 @@ test "the method for onto functions, word for word" {
     With only one box, all the items go in it, and that is 1 way.
     Skip any possibility that would break a limit.
     """
+}
+
+test "the falling factorial is named just when distinct items fit distinct boxes, at most 1 in each" {
+  for small in model.small_requests(5, 4).filter(each => each.special.is_empty()) {
+    expect mentions(heard(small).0, "falling factorial")
+      == (small == plain(small.items, :distinct, small.boxes, :distinct, most: 1)
+        and small.boxes > 1
+        and 1 <= small.items <= small.boxes)
+  }
 }
 
 test "a limited box is filled before the product rule takes over" {

@@ -15,6 +15,7 @@ pub type Rule =
   | choose_contents
   | boxes_used
   | product
+  | falling_factorial
   | onto
   | pascal
   | stirling
@@ -50,8 +51,10 @@ pub fn rule_for(problem: Problem) -> Rule {
 
   is_free = not problem.has_limits()
   is_onto = problem.special.is_empty() and problem.usual == Limit { least: 1 }
+  is_one_per_box = problem.special.is_empty() and problem.usual == Limit { most: 1 }
   match (problem.item_kind, problem.box_kind) {
     (:distinct, :distinct) if is_free => :product
+    (:distinct, :distinct) if is_one_per_box => :falling_factorial
     (:distinct, :distinct) if is_onto => :onto
     (:distinct, :distinct) => :choose_contents
     (:distinct, :identical) if is_free => :boxes_used
@@ -90,9 +93,25 @@ pub spec fn add_up(problem: Problem, found: [Branch]) -> Bool {
   starting_count(rule_for(problem)) + total_ways(found) == number_of_ways(problem)
 }
 
+// Like seating people in chairs.
+pub spec fn is_seating(problem: Problem) -> Bool {
+  problem.item_kind == :distinct
+    and problem.box_kind == :distinct
+    and problem.special.is_empty()
+    and problem.usual == Limit { most: 1 }
+}
+
+// What is left of a seating once some people, or none, have taken their chairs.
+pub spec fn is_later_seating(later: Problem, first: Problem) -> Bool {
+  is_seating(later) and first.boxes - later.boxes == first.items - later.items >= 0
+}
+
 // Every way of solving the problem is in exactly one branch, and every branch has a way.
 pub fn branches(problem: Problem) -> List<Branch> {
   claim add_up(problem, result)
+  claim if is_seating(problem) {
+    every each in result { is_later_seating(each.rest, problem) }
+  }
 
   var found = split(problem)
   found.retain(each => each.rest.is_possible())
@@ -104,6 +123,7 @@ fn split(problem: Problem) -> List<Branch> {
     match rule_for(problem) {
       :no_items | :one_box => base_case(problem)
       :product => product_rule(problem, result[0].rest)
+      :falling_factorial => falling_factorial_rule(problem, result[0].rest)
       :pascal => pascal_rule(problem, result[0].rest, result[1].rest)
       :spare_boxes => spare_boxes_rule(problem, result[0].rest)
       :onto | :stirling => alone_or_sharing_rule(problem, result[0].rest, result[1].rest)
@@ -115,6 +135,9 @@ fn split(problem: Problem) -> List<Branch> {
   match rule_for(problem) {
     :impossible | :no_items | :one_box => []
     :product => [branch(:last_item_placed, without(problem, items: 1), problem.boxes)]
+    :falling_factorial => [
+      branch(:last_item_placed, without(problem, items: 1, boxes: 1), problem.boxes),
+    ]
     :onto => alone_or_sharing(problem, lone_choices: problem.boxes)
     :stirling => alone_or_sharing(problem, lone_choices: 1)
     :choose_contents | :choose_size => fill_one_box(problem)

@@ -1,7 +1,7 @@
 // Counts the ways for a problem, by first counting each smaller problem that it depends on.
 import big { Nat }
-import ./problem { Limit, Problem }
-import ./recurrence { Branch, Rule }
+import ./problem { Problem }
+import ./recurrence { Branch, Rule, is_later_seating, is_seating }
 import ./ways { number_of_ways }
 
 // A branch with its numbers filled in.
@@ -56,11 +56,18 @@ fn work_step(problem: Problem, take branches: List<Branch>, counts: Map<Problem,
 // than one that it depends on, so that is often long before the end.
 pub fn solve_up_to(problem: Problem, ceiling: Nat?) -> Solution? {
   claim if result is some(solution) { solution.problem == problem }
+  claim if result is some(solution) and is_seating(problem) {
+    solution.counts.size <= problem.items + 1
+  }
 
   // This keeps its own stack, since a chain of smaller problems can be a million long.
   var counts = Map<Problem, Nat>(), waiting: List<Problem> = [problem]
   while waiting.pop() is some(next) {
     invariant are_true(counts)
+    invariant if is_seating(problem) {
+      every each in waiting { is_later_seating(each, problem) }
+        and every each, _ in counts { is_later_seating(each, problem) }
+    }
 
     if counts.has(next) { continue }
 
@@ -76,16 +83,16 @@ pub fn solve_up_to(problem: Problem, ceiling: Nat?) -> Solution? {
     }
   }
 
+  proof if is_seating(problem) { one_step_per_item(problem, counts.keys()) }
   count = counts.get(problem) else panic("the problem itself is counted last")
   Solution { problem, count, counts }
 }
 
-// Like seating people in chairs.
-spec fn is_seating(problem: Problem) -> Bool {
-  problem.item_kind == :distinct
-    and problem.box_kind == :distinct
-    and problem.special.is_empty()
-    and problem.usual == Limit { most: 1 }
+proof fn one_step_per_item(problem: Problem, steps: [Problem]) {
+  require steps.all_distinct(step => step), every step in steps { is_later_seating(step, problem) }
+  claim steps.size <= problem.items + 1
+
+  pigeonhole_in_range(steps, step => step.items, 0, problem.items + 1)
 }
 
 pub fn solve(problem: Problem) -> Solution {

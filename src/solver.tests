@@ -26,6 +26,7 @@ test "larger counts match published values" {
 
 test "each kind of problem gets its textbook recurrence" {
   expect recurrence.rule_for(plain(5, :distinct, 3, :distinct)) == :product
+  expect recurrence.rule_for(plain(3, :distinct, 5, :distinct, most: 1)) == :falling_factorial
   expect recurrence.rule_for(plain(5, :distinct, 3, :distinct, least: 1)) == :onto
   expect recurrence.rule_for(plain(5, :distinct, 3, :identical, least: 1)) == :stirling
   expect recurrence.rule_for(plain(5, :identical, 3, :distinct)) == :pascal

@@ -108,6 +108,9 @@ fn left_after(event: Str, whole: Meaning, way: Picture) -> Meaning? {
   used = way.count(items => not items.is_empty())
   var left = whole
   is_true = match words_of(event) {
+    // A box that is then full is no part of what's left.
+    ["Place", "the", "last", "item"] if whole.limits[try home].most == 1 =>
+      remove_box(edit left, way, try home, 1)
     ["Place", "the", "last", "item"] => {
       left.items -= 1
       true

@@ -72,7 +72,7 @@ expect 3 'I had to stop, because this request needs too much memory.' \
 # So does each kind of work that grows bit by bit, without first taking the machine's memory. The
 # time limit protects the machine if it does go on growing.
 for request in \
-  'solve 3 distinct items into 4000000000 distinct boxes at most 1' \
+  'solve 3 distinct items into 4000000000 distinct boxes at most 2' \
   'solve 4000000000 identical items into 2 distinct boxes at most 3000000000' \
   'steps 100000 distinct items into 1000 distinct boxes' \
   'check 4000000000 identical items into 3 identical boxes answer 7' \

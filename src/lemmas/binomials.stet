@@ -62,6 +62,34 @@ pub proof fn placings_by_contents(boxes: Boxes, box: Int, items: Int) {
   contents_by_next_item(span, others, items)
 }
 
+// Whichever box the next item fills, the same boxes are left for the other items.
+pub proof fn placings_one_per_box(boxes: Boxes, others: Boxes, items: Int) {
+  spec known = boxes.known.size
+
+  require items > 0, boxes.fresh == 0, every span in boxes.known { span == Span { most: 1 } }
+  require known > 0, others == boxes.without(0)
+
+  claim placings(boxes, items) == known * placings(others, items - 1)
+
+  same = placings(others, items - 1)
+  prove every box in 0..known { placings(boxes.after_placing(box), items - 1) == same } by {
+    placings_by_contents(boxes.after_placing(box), box, items - 1)
+    prove boxes.after_placing(box).without(box) == others
+    full_box_stays_as_it_is(others, items - 1, items)
+  }
+
+  sum_bounds(range_list(0, known), box => placings(boxes.after_placing(box), items - 1), same, same)
+}
+
+proof fn full_box_stays_as_it_is(others: Boxes, items: Int, end: Int) {
+  require end > 0
+  claim range_list(0, end).sum(size => placings_with(Span { most: 0 }, others, items, size))
+    == placings(others, items)
+  decreases end
+
+  if end > 1 { full_box_stays_as_it_is(others, items, end - 1) }
+}
+
 spec fn skipping(box: Int, other: Int) -> Int {
   if other < box { other } else { other + 1 }
 }

@@ -61,6 +61,15 @@ proof fn product_rule(problem: Problem, rest: Problem) {
   ways.placings_in_free_boxes(boxes_of(problem), problem.items)
 }
 
+proof fn falling_factorial_rule(problem: Problem, rest: Problem) {
+  require rule_for(problem) == :falling_factorial, is_smaller(rest, problem, 1, 1)
+  claim number_of_ways(problem) == problem.boxes * number_of_ways(rest)
+
+  ways.placings_are_the_ways(problem)
+  ways.placings_are_the_ways(rest)
+  ways.placings_one_per_box(boxes_of(problem), boxes_of(rest), problem.items)
+}
+
 // How many ways there are to put groups of items in the boxes, one in each.
 spec fn arrangements(problem: Problem) -> Int {
   if problem.box_kind == :distinct { ways.factorial(problem.boxes) } else { 1 }
