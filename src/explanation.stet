@@ -1,5 +1,6 @@
 // Explains a solution in order: the answer, then the method, then the working.
 import big { Nat }
+import ./formula { Formula, formula_for }
 import ./method
 import ./problem { Limit, Problem }
 import ./recurrence { Event, Rule }
@@ -79,7 +80,10 @@ fn step_lines(step: Step, detail: Detail) -> List<Text> {
   })
 
   lines.push("This step gives {ways(step.count)}.")
-  if detail == :main_step and formula(step) is some(sentence) { lines.push(sentence) }
+  if detail == :main_step and formula_for(problem) is some(closed) {
+    lines.push(formula_sentence(closed))
+  }
+
   lines
 }
 
@@ -187,12 +191,13 @@ fn choice_sentence(problem: Problem, event: Event, choices: Nat) -> Text {
 
 fn choose(from: Int, chosen: Int) -> Text { "{from.with_commas()} choose {chosen.with_commas()}" }
 
-// The textbook's closed form, where there is a short one.
-fn formula(step: Step) -> Text? {
-  Problem { items, boxes, .. } = step.problem
-  match step.rule {
-    :product => "As a formula, that is {boxes.with_commas()} to the power {items.with_commas()}."
-    :pascal => "By the stars and bars formula, that is {choose(items + boxes - 1, boxes - 1)}."
-    else => none
+fn formula_sentence(formula: Formula) -> Text {
+  match formula {
+    :power(base, exponent) =>
+      "As a formula, that is {base.with_commas()} to the power {exponent.with_commas()}."
+    :stars_and_bars(places, bars) =>
+      "By the stars and bars formula, that is {choose(places, bars)}."
+    :factorial_of(n) => "As a formula, that is {n.with_commas()} factorial."
+    :factorial_over_factorial(above, below) => "As a formula, that is {above.with_commas()} factorial divided by {below.with_commas()} factorial."
   }
 }

@@ -11,6 +11,10 @@ fn binomial(n: Int, k: Int) -> Int {
   if k == 0 { 1 } else { binomial(n - 1, k - 1) * n / k }
 }
 
+fn factorial(n: Int) -> Int {
+  if n == 0 { 1 } else { n * factorial(n - 1) }
+}
+
 // Redoes each sum that is spoken, as a student would.
 fn expect_sound_arithmetic(lines: [Text]) {
   var step_count = 0
@@ -23,6 +27,10 @@ fn expect_sound_arithmetic(lines: [Text]) {
         ["This", "step", "gives", count, _] => step_count = value(count)
         [.., n, "choose", k] => expect binomial(value(n), value(k)) == step_count
         [.., base, "to", "the", "power", n] => expect value(base).pow(value(n)) == step_count
+        [.., above, "factorial", "divided", "by", below, "factorial"] =>
+          expect factorial(value(above)) == step_count * factorial(value(below))
+        [.., n, "factorial"] if sentence.starts_with("As a formula") =>
+          expect factorial(value(n)) == step_count
         else => {}
       }
     }
@@ -114,6 +122,18 @@ test "the main step sums up a long run of possibilities, and the full working do
 test "after the minimums are set aside, the recurrence is still explained" {
   expect heard(plain(7, :identical, 3, :distinct, least: 1), :main_step)
     .has("By the stars and bars formula, that is 6 choose 2.")
+}
+
+test "the main step of a falling factorial has a formula for the answer, and the full working doesn't" {
+  for boxes in 2..=12 {
+    for items in 1..=boxes {
+      seating = plain(items, :distinct, boxes, :distinct, most: 1)
+      lines = heard(seating, :main_step)
+      expect_sound_arithmetic(lines)
+      expect lines[lines.size - 2].starts_with("As a formula, that is {boxes} factorial")
+      expect not heard(seating, :every_step).any(line => line.contains("formula"))
+    }
+  }
 }
 
 test "an impossible problem says why" {

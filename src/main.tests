@@ -350,3 +350,61 @@ test "exactly 1 in each box is still filled a box at a time" with scenarios {
     }
   })
 }
+
+test "the falling factorial ends with its formula" with scenarios {
+  with_tool(() => {
+    asked = "solve 3 distinct items into 10 distinct boxes at most 1"
+    expect run_command(asked) == CommandResult {
+      stdout: """
+        The problem is to put 3 distinct items into 10 distinct boxes.
+        Each box holds at most 1 item.
+        The answer is 720 ways.
+        Here is the method.
+        When the only limit is at most 1 item per box, use the falling factorial.
+        The last item can go in any box, and then that box is full.
+        So multiply the number of boxes by the ways to put the other items in the other boxes.
+        With no items to place, there is nothing to choose, and that is 1 way.
+        Here is the main step.
+        Consider 3 items in 10 boxes, with at most 1 item per box.
+        Place the last item.
+        There are 10 choices for its box.
+        That leaves 2 items in 9 boxes, with at most 1 item per box.
+        That simpler problem has 72 ways.
+        10 times 72 is 720.
+        This step gives 720 ways.
+        As a formula, that is 10 factorial divided by 7 factorial.
+        So the answer is 720 ways.
+
+        """,
+    }
+  })
+}
+
+test "as many items as boxes make a plain factorial" with scenarios {
+  with_tool(() => {
+    asked = "solve 4 distinct items into 4 distinct boxes at most 1"
+    expect run_command(asked) == CommandResult {
+      stdout: """
+        The problem is to put 4 distinct items into 4 distinct boxes.
+        Each box holds at most 1 item.
+        The answer is 24 ways.
+        Here is the method.
+        When the only limit is at most 1 item per box, use the falling factorial.
+        The last item can go in any box, and then that box is full.
+        So multiply the number of boxes by the ways to put the other items in the other boxes.
+        With only one box, all the items go in it, and that is 1 way.
+        Here is the main step.
+        Consider 4 items in 4 boxes, with at most 1 item per box.
+        Place the last item.
+        There are 4 choices for its box.
+        That leaves 3 items in 3 boxes, with at most 1 item per box.
+        That simpler problem has 6 ways.
+        4 times 6 is 24.
+        This step gives 24 ways.
+        As a formula, that is 4 factorial.
+        So the answer is 24 ways.
+
+        """,
+    }
+  })
+}

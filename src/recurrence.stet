@@ -4,7 +4,7 @@ import big { Nat }
 import ./problem { Count, Limit, Problem, SpecialBox }
 import ./ways { Span, boxes_of, number_of_ways, span_of, spans }
 
-part lemmas/rules
+part lemmas/rules, lemmas/formulas
 
 // An explanation describes its rules in this order, so each comes before those that finish its
 // work.

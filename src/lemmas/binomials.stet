@@ -4,7 +4,7 @@ part of ways
 pub spec fn choose(n: Int, k: Int) -> Int {
   decreases n
   claim if k < 0 or k > max(n, 0) { result == 0 }
-  claim if k == 0 { result == 1 }
+  claim if k == 0 or k == n >= 0 { result == 1 }
 
   if n <= 0 { Int(k == 0) } else { choose(n - 1, k - 1) + choose(n - 1, k) }
 }

@@ -25,6 +25,10 @@ pub spec fn factorial(n: Int) -> Int {
   if n <= 0 { 1 } else { n * factorial(n - 1) }
 }
 
+pub spec fn power(base: Int, exponent: Int) -> Int {
+  if exponent <= 0 { 1 } else { base * power(base, exponent - 1) }
+}
+
 pub proof fn groupings_by_last_item(known: Int, groups: Int, items: Int) {
   require items > 0
   claim groupings(known, groups, items)

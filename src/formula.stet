@@ -1,0 +1,39 @@
+// The textbook's closed form for a problem, where there is a short one.
+import ./problem { Problem }
+import ./recurrence
+import ./ways { factorial, number_of_ways }
+
+pub type Formula =
+  | power(base: Int, exponent: Int)
+  | stars_and_bars(places: Int, bars: Int)
+  | factorial_of(Int)
+  | factorial_over_factorial(above: Int, below: Int)
+
+spec fn works_out_to(formula: Formula, count: Int) -> Bool {
+  match formula {
+    :power(base, exponent) => ways.power(base, exponent) == count
+    :stars_and_bars(places, bars) => ways.choose(places, bars) == count
+    :factorial_of(n) => factorial(n) == count
+    :factorial_over_factorial(above, below) => factorial(above) == count * factorial(below)
+  }
+}
+
+pub fn formula_for(problem: Problem) -> Formula? {
+  claim if result is some(formula) { works_out_to(formula, number_of_ways(problem)) } by {
+    match recurrence.rule_for(problem) {
+      :product => recurrence.product_formula(problem)
+      :pascal => recurrence.pascal_formula(problem)
+      :falling_factorial => recurrence.falling_factorial_formula(problem)
+      else => {}
+    }
+  }
+
+  Problem { items, boxes, .. } = problem
+  match recurrence.rule_for(problem) {
+    :product => :power(boxes, items)
+    :pascal => :stars_and_bars(items + boxes - 1, boxes - 1)
+    :falling_factorial if items == boxes => :factorial_of(boxes)
+    :falling_factorial => :factorial_over_factorial(boxes, boxes - items)
+    else => none
+  }
+}
