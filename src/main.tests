@@ -408,3 +408,33 @@ test "as many items as boxes make a plain factorial" with scenarios {
     }
   })
 }
+
+test "three items in billions of boxes, at most 1 in each, need no warning" with scenarios {
+  with_tool(() => {
+    asked = "solve 3 distinct items into 4000000000 distinct boxes at most 1"
+    expect run_command(asked) == CommandResult {
+      stdout: """
+        The problem is to put 3 distinct items into 4,000,000,000 distinct boxes.
+        Each box holds at most 1 item.
+        The answer has 29 digits.
+        The answer is 63,999,999,952,000,000,008,000,000,000 ways.
+        Here is the method.
+        When the only limit is at most 1 item per box, use the falling factorial.
+        The last item can go in any box, and then that box is full.
+        So multiply the number of boxes by the ways to put the other items in the other boxes.
+        With no items to place, there is nothing to choose, and that is 1 way.
+        Here is the main step.
+        Consider 3 items in 4,000,000,000 boxes, with at most 1 item per box.
+        Place the last item.
+        There are 4,000,000,000 choices for its box.
+        That leaves 2 items in 3,999,999,999 boxes, with at most 1 item per box.
+        That simpler problem has 15,999,999,988,000,000,002 ways.
+        4,000,000,000 times 15,999,999,988,000,000,002 is 63,999,999,952,000,000,008,000,000,000.
+        This step gives 63,999,999,952,000,000,008,000,000,000 ways.
+        As a formula, that is 4,000,000,000 factorial divided by 3,999,999,997 factorial.
+        So the answer is 63,999,999,952,000,000,008,000,000,000 ways.
+
+        """,
+    }
+  })
+}
