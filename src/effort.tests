@@ -1,4 +1,5 @@
 import big { Nat }
+import ./explanation
 import ./model
 import ./problem { Kind }
 
@@ -45,4 +46,13 @@ test "the largest check with no warning takes at most two million steps" {
   }
 
   expect diagnosis.all_guesses(stated).sum(guess => solver.solve(guess).counts.size) <= 2_000_000
+}
+
+test "a few items, at most 1 per box, are counted with no warning in any number of boxes" (
+  items: u8,
+  boxes: problem.Count,
+) {
+  seating = model.plain(items, :distinct, boxes, :distinct, most: 1)
+  expect not is_warned_of(seating, :explain(each(explanation.Detail.all)))
+  expect not is_warned_of(seating, :check(solver.solve(seating).count))
 }
