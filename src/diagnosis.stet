@@ -65,6 +65,11 @@ fn suggest(stated: Problem, candidates: [List<Slip>], answer: Nat) -> List<Sugge
 // Three keys in four billion hash buckets are counted at once. With identical keys, or with the two
 // numbers swapped, the count would run out of memory before any cause was spoken.
 fn is_affordable(stated: Problem, guess: Problem) -> Bool {
-  guess.items <= max(stated.items, 1_000)
-    and recurrence.estimated_steps(guess) <= max(recurrence.estimated_steps(stated), 2_000_000)
+  guess.items <= max(stated.items, 1_000) and size_of(guess) <= max(size_of(stated), 2_000_000)
+}
+
+// The falling factorial takes few steps, but most problems like it need steps for every box.
+fn size_of(problem: Problem) -> i128 {
+  steps = recurrence.estimated_steps(problem)
+  if recurrence.rule_for(problem) == :falling_factorial { steps * problem.boxes } else { steps }
 }

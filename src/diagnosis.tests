@@ -85,3 +85,10 @@ test "an altered problem is tried if its items times its boxes is at most a mill
   stated = plain(items, :distinct, boxes, :distinct)
   expect all_guesses(stated).has(plain(items, :identical, boxes, :distinct))
 }
+
+test "a problem that the falling factorial makes quick still has its large versions tried" {
+  (items, boxes) = each((1, 100_000_000), (3, 1_000_000), (50_000, 50_000))
+  guesses = all_guesses(plain(items, :distinct, boxes, :distinct, most: 1))
+  expect guesses.has(plain(items, :identical, boxes, :distinct, most: 1))
+  expect guesses.has(plain(items, :distinct, boxes, :distinct, most: 2))
+}

@@ -73,7 +73,7 @@ pub fn estimated_steps(problem: Problem) -> i128 {
   item_counts = i128(problem.items) + 1  // A smaller problem may have no items.
   match rule_for(problem) {
     :impossible | :no_items | :one_box => 1
-    :product => item_counts
+    :product | :falling_factorial => item_counts
     _ if problem.box_kind == :identical => item_counts * min(problem.boxes, problem.items)
     else => item_counts * problem.boxes
   }

@@ -24,6 +24,9 @@ expect 0 'Your answer of 21 is correct.' check 5 identical items into 3 distinct
 expect 1 'You may have treated the boxes as identical, but they are distinct.' \
   check 52 distinct items into 4 distinct boxes exactly 13 answer 2235197406895366368301560000
 
+expect 1 'You may have treated the items as identical, but they are distinct.' \
+  check 2 distinct items into 700000 distinct boxes at most 1 answer 244999650000
+
 # The partitions of 1,000.
 expect 0 'The answer is 24,061,467,864,032,622,473,692,149,727,991 ways.' \
   solve 1000 identical items into 1000 identical boxes
@@ -57,6 +60,7 @@ expect_promptly() {
 expect_warning() { expect_promptly 3 'This problem is large, so it may take a while.' "$@"; }
 
 expect_warning solve 5000 distinct items into 10 distinct boxes at least 2
+expect_warning solve 20000 distinct items into 4000000000 distinct boxes at most 1
 expect_warning list 1000 distinct items into 1000000 distinct boxes first 20000
 expect_warning check 5000 identical items into 50 distinct boxes at least 2000 \
   answer "$(printf '1%0300d' 0)"
