@@ -438,3 +438,27 @@ test "three items in billions of boxes, at most 1 in each, need no warning" with
     }
   })
 }
+
+test "a student who allowed one item per box is told so, even with a million boxes" with scenarios {
+  with_tool(() => {
+    asked = "check 3 distinct items into 1000000 distinct boxes answer 999997000002000000"
+    expect run_command(asked) == CommandResult {
+      exit_code: 1,
+      stdout: """
+        The problem is to put 3 distinct items into 1,000,000 distinct boxes.
+        Each box holds any number of items, or none.
+        Your answer of 999,997,000,002,000,000 is too low.
+        The answer has 19 digits.
+        The answer is 1,000,000,000,000,000,000 ways.
+        I found 1 possible cause.
+        You may have assumed that no box can hold more than one item.
+        In that version, you put 3 distinct items into 1,000,000 distinct boxes.
+        Each box holds at most 1 item.
+        That version has 999,997,000,002,000,000 ways, which is exactly your number.
+        Numbers can match by chance, so take this as a clue.
+        To hear the right method, use the command word solve.
+
+        """,
+    }
+  })
+}
