@@ -92,3 +92,32 @@ test "a problem that the falling factorial makes quick still has its large versi
   expect guesses.has(plain(items, :identical, boxes, :distinct, most: 1))
   expect guesses.has(plain(items, :distinct, boxes, :distinct, most: 2))
 }
+
+type FewItems = Int where 1 <= it <= 1_000
+type SomeBoxes = Int where 1 <= it <= 1 << 48  // With no box, there is no limit to get wrong.
+
+// Problems that are one slip away from distinct items in distinct boxes, at most 1 in each.
+fn near_seatings(items: FewItems, boxes: SomeBoxes) -> List<(Problem, Slip)> {
+  [
+    (plain(items, :distinct, boxes, :distinct), :one_per_box),
+    (plain(items, :distinct, boxes, :distinct, 1, 1), :no_minimum),
+    (plain(items, :distinct, boxes, :distinct, least: 1), :reversed_limits),
+    (plain(items, :distinct, boxes, :identical, most: 1), :box_kind),
+  ]
+}
+
+test "a version with at most 1 item per box is tried, however many boxes there are" (
+  items: FewItems,
+  boxes: SomeBoxes,
+) {
+  for (stated, _) in near_seatings(items, boxes) {
+    expect all_guesses(stated).has(plain(items, :distinct, boxes, :distinct, most: 1))
+  }
+}
+
+test "each slip that leads to at most 1 item in each of a million boxes is found, and named once" {
+  for (stated, mistake) in near_seatings(3, 1_000_000) {
+    answer = Nat.from_u64(1_000_000 * 999_999 * 999_998)
+    expect find_causes(stated, answer).map(cause => cause.slips) == [[mistake]]
+  }
+}
