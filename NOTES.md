@@ -1,7 +1,10 @@
 # Notes
 
 ## Open questions
-None.
+- May a single cause that the falling factorial newly finds replace a pair that was found before?
+  The ticket says that no cause is lost, so both are said, though the pair adds little. It happens
+  for 1 item in over a million boxes, as in `check 1 distinct 4000000000 distinct boxes exactly 1
+  answer 4000000000`.
 
 ## Rules that must always hold
 1. The count that I hear is exactly the number of ways for the problem that I stated.
@@ -39,7 +42,9 @@ None.
 - If its main step has more than six possibilities, `solve` reads five and totals the others.
 - `check` gives the right count after a wrong answer.
 - `check` suggests every single altered assumption that fits, or if none does, every pair that
-  doesn't contradict itself. Where two lead to the same problem, it names the first.
+  doesn't contradict itself. Where two lead to the same problem, it names the first. Pairs are
+  also suggested if every single cause is a large version, as below, that uses the falling factorial.
 - A misread minimum or maximum is tried on all the boxes at once, and not on each box by itself.
 - `check` doesn't try an altered problem that is both larger than the stated one and large in itself:
-  over 1,000 items, or over about two million steps.
+  over 1,000 items, or over about two million steps. The falling factorial is sized here as if every box
+  took steps, but a version that uses it is tried however many boxes it has.

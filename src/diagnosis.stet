@@ -20,7 +20,12 @@ pub fn find_causes(stated: Problem, answer: Nat) -> List<Suggestion> {
 
   // The more slips are combined, the likelier a match is to be chance. So pairs are a last resort.
   found = suggest(stated, single_slips(), answer)
-  if found.is_empty() { suggest(stated, slip_pairs(), answer) } else { found }
+
+  // A version that only the falling factorial brings within reach doesn't hide them, though.
+  if found.any(single => size_of(single.altered.problem) <= allowance(stated)) { return found }
+
+  pairs = suggest(stated, slip_pairs(), answer)
+  found + pairs.filter(pair => found.all(single => single.altered.problem != pair.altered.problem))
 }
 
 // Every altered problem that `find_causes` may count.
@@ -65,8 +70,10 @@ fn suggest(stated: Problem, candidates: [List<Slip>], answer: Nat) -> List<Sugge
 // Three keys in four billion hash buckets are counted at once. With identical keys, or with the two
 // numbers swapped, the count would run out of memory before any cause was spoken.
 fn is_affordable(stated: Problem, guess: Problem) -> Bool {
-  guess.items <= max(stated.items, 1_000) and size_of(guess) <= max(size_of(stated), 2_000_000)
+  guess.items <= max(stated.items, 1_000) and recurrence.estimated_steps(guess) <= allowance(stated)
 }
+
+fn allowance(stated: Problem) -> i128 { max(size_of(stated), 2_000_000) }
 
 // The falling factorial takes few steps, but most problems like it need steps for every box.
 fn size_of(problem: Problem) -> i128 {

@@ -121,3 +121,9 @@ test "each slip that leads to at most 1 item in each of a million boxes is found
     expect find_causes(stated, answer).map(cause => cause.slips) == [[mistake]]
   }
 }
+
+test "a version that only the falling factorial can reach hides no pair of slips" {
+  buckets = 4_000_000_000
+  expect suggestions(plain(1, :distinct, buckets, :distinct, 1, 1), buckets).map(each => each.slips)
+    == [[:no_minimum], [:no_minimum, :no_maximum]]
+}
