@@ -5,6 +5,10 @@
   The ticket says that no cause is lost, so both are said, though the pair adds little. It happens
   for 1 item in over a million boxes, as in `check 1 distinct 4000000000 distinct boxes exactly 1
   answer 4000000000`.
+- After a wrong answer for "at most 1" in many boxes, should `check` go on trying versions that need
+  steps for every box, such as identical items? So that no cause is lost, it does below a billion
+  boxes. That takes seconds for a million, and for tens of millions it may run out of memory after
+  the verdict.
 
 ## Rules that must always hold
 1. The count that I hear is exactly the number of ways for the problem that I stated.
@@ -47,4 +51,5 @@
 - A misread minimum or maximum is tried on all the boxes at once, and not on each box by itself.
 - `check` doesn't try an altered problem that is both larger than the stated one and large in itself:
   over 1,000 items, or over about two million steps. The falling factorial is sized here as if every box
-  took steps, but a version that uses it is tried however many boxes it has.
+  took steps, unless the stated problem has a billion boxes or more. A version that uses it is tried
+  however many boxes it has.

@@ -73,7 +73,16 @@ fn is_affordable(stated: Problem, guess: Problem) -> Bool {
   guess.items <= max(stated.items, 1_000) and recurrence.estimated_steps(guess) <= allowance(stated)
 }
 
-fn allowance(stated: Problem) -> i128 { max(size_of(stated), 2_000_000) }
+// With a billion boxes, a version that needs steps for each would take hundreds of gigabytes.
+fn allowance(stated: Problem) -> i128 {
+  size = if stated.boxes < 1_000_000_000 {
+    size_of(stated)
+  } else {
+    recurrence.estimated_steps(stated)
+  }
+
+  max(size, 2_000_000)
+}
 
 // The falling factorial takes few steps, but most problems like it need steps for every box.
 fn size_of(problem: Problem) -> i128 {

@@ -64,6 +64,14 @@ test "a few items in billions of boxes are diagnosed at once" {
   expect suggestions(plain(3, :distinct, buckets, :distinct), buckets).is_empty()
 }
 
+test "at most 1 item in each of a billion boxes or more is diagnosed at once" {
+  buckets = each(1_000_000_000, 4_000_000_000, 1 << 48)
+  seating = plain(2, :distinct, buckets, :distinct, most: 1)
+  expect suggestions(seating, 12_345).is_empty()
+  expect find_causes(seating, Nat.from_u64(u64(buckets)).pow(2)).map(each => each.slips)
+    == [[:no_maximum]]
+}
+
 test "a general limit that no box has isn't blamed, and hides no cause" {
   two_boxes = plain(6, :identical, 2, :distinct)
   maximums = [special_box(0, most: 4), special_box(1, most: 5)]
@@ -87,7 +95,7 @@ test "an altered problem is tried if its items times its boxes is at most a mill
 }
 
 test "a problem that the falling factorial makes quick still has its large versions tried" {
-  (items, boxes) = each((1, 100_000_000), (3, 1_000_000), (50_000, 50_000))
+  (items, boxes) = each((1, 999_999_999), (3, 1_000_000), (50_000, 50_000))
   guesses = all_guesses(plain(items, :distinct, boxes, :distinct, most: 1))
   expect guesses.has(plain(items, :identical, boxes, :distinct, most: 1))
   expect guesses.has(plain(items, :distinct, boxes, :distinct, most: 2))
