@@ -15,6 +15,7 @@ Type a command word, and then the problem. There are no dashes to type or hear.
 
     counting solve 5 identical items into 3 distinct boxes at least 1
     counting steps 4 distinct items into 2 identical boxes at least 1
+    counting solve 3 distinct items into 365 distinct boxes at most 1
     counting list 4 identical items into 3 distinct boxes at most 3 box 2 exactly 1
     counting check 5 identical items into 3 distinct boxes answer 243
     counting help
@@ -53,6 +54,10 @@ say that the command finishes, or has enough memory to.
   proves that it leaves out no way and counts none twice.
 - Every step's count is the true number of ways for that step's problem. Its products and their total
   are exact, and it uses the counts that the other steps give. The main step gives the answer.
+- For distinct items in distinct boxes, where the one limit is at most 1 item in every box, the working
+  has at most one step more than there are items, however many boxes there are.
+- The formula that is chosen for a problem works out to its true number of ways. That it is put into
+  the right words, after the step for that problem, is only tested.
 - `solve`, `steps` and `list` print "The answer is", with the true number.
 - `check` prints "correct", "too high" or "too low" as your answer compares with the true number.
   It prints that and the true number before it looks for a cause. It exits with 1 for a wrong answer
@@ -88,6 +93,8 @@ tested.
   count before working it out.
 - That a misunderstanding which gives your number is found, and that each one that is named changes
   the problem, and doesn't contradict the version that follows it.
+- That the falling factorial is the rule that is named for "at most 1", and that a few items in any
+  number of boxes are then counted with no warning.
 - That slow work gets its warning, and that work stops when it needs too much memory, on a few
   requests of each kind.
 
