@@ -66,7 +66,6 @@ proof fn falling_factorial_rule(problem: Problem, rest: Problem) {
   claim number_of_ways(problem) == problem.boxes * number_of_ways(rest)
 
   ways.placings_are_the_ways(problem)
-  ways.placings_are_the_ways(rest)
   ways.placings_one_per_box(boxes_of(problem), boxes_of(rest), problem.items)
 }
 
