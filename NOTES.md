@@ -1,14 +1,10 @@
 # Notes
 
 ## Open questions
-- May a single cause that the falling factorial newly finds replace a pair that was found before?
-  The ticket says that no cause is lost, so both are said, though the pair adds little. It happens
-  for 1 item in over a million boxes, as in `check 1 distinct 4000000000 distinct boxes exactly 1
-  answer 4000000000`.
-- After a wrong answer for "at most 1" in many boxes, should `check` go on trying versions that need
-  steps for every box, such as identical items? So that no cause is lost, it does below a billion
-  boxes. That takes seconds for a million, and for tens of millions it may run out of memory after
-  the verdict.
+- Should a problem with a special box be sized by the steps that it really takes, as the falling
+  factorial alone now is? It's sized as if every box took steps, since the warning of `solve` goes by
+  the same estimate. So `check 3 distinct 4000000000 distinct boxes at most 1 box 2 at most 2 answer 7`
+  still runs out of memory after its verdict.
 
 ## Rules that must always hold
 1. The count that I hear is exactly the number of ways for the problem that I stated.
@@ -22,6 +18,8 @@
 7. With the falling factorial alone, the working has at most one step more than I have items,
    however many boxes there are.
 8. A formula that I hear works out to the count that I heard.
+9. A wrong method is suggested only if it really gives my number exactly, on my problem.
+10. I hear a true verdict before any search begins.
 
 ## Other rules
 - The sentences are in English.
@@ -45,11 +43,17 @@
   then goes ahead, however long it takes.
 - If its main step has more than six possibilities, `solve` reads five and totals the others.
 - `check` gives the right count after a wrong answer.
-- `check` suggests every single altered assumption that fits, or if none does, every pair that
-  doesn't contradict itself. Where two lead to the same problem, it names the first. Pairs are
-  also suggested if every single cause is a large version, as below, that uses the falling factorial.
+- `check` suggests every single cause that fits: first the altered assumptions, and then the wrong
+  methods, in README.md's order, all numbered together. Only if there is none does it suggest every
+  pair of altered assumptions that fits and doesn't contradict itself. Where two lead to the same
+  problem, it names the first.
+- A wrong method is worked on the stated problem, and is never part of a pair. It needs at least 2
+  items and 2 boxes, and isn't tried if my number or the right one is 0.
+- A wrong method is said in four lines: what I may have done, why it's wrong, its arithmetic, and
+  that this is my number. Factorials are said as their values. A fraction or a negative number fits
+  no answer.
+- For a wrong method, limits are taken as stated. A maximum counts even if no box could reach it.
 - A misread minimum or maximum is tried on all the boxes at once, and not on each box by itself.
 - `check` doesn't try an altered problem that is both larger than the stated one and large in itself:
-  over 1,000 items, or over about two million steps. The falling factorial is sized here as if every box
-  took steps, unless the stated problem has a billion boxes or more. A version that uses it is tried
-  however many boxes it has.
+  over 1,000 items, or over about two million steps. The falling factorial is sized by its items alone,
+  however many boxes it has. A wrong method may be skipped if it needs the count of such a problem.
