@@ -20,12 +20,7 @@ pub fn find_causes(stated: Problem, answer: Nat) -> List<Suggestion> {
 
   // The more slips are combined, the likelier a match is to be chance. So pairs are a last resort.
   found = suggest(stated, single_slips(), answer)
-
-  // A version that only the falling factorial brings within reach doesn't hide them, though.
-  if found.any(single => size_of(single.altered.problem) <= allowance(stated)) { return found }
-
-  pairs = suggest(stated, slip_pairs(), answer)
-  found + pairs.filter(pair => found.all(single => single.altered.problem != pair.altered.problem))
+  if found.is_empty() { suggest(stated, slip_pairs(), answer) } else { found }
 }
 
 // Every altered problem that `find_causes` may count.

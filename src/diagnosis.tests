@@ -130,8 +130,8 @@ test "each slip that leads to at most 1 item in each of a million boxes is found
   }
 }
 
-test "a version that only the falling factorial can reach hides no pair of slips" {
+test "a single slip replaces pairs, however many boxes its version has" {
   buckets = 4_000_000_000
   expect suggestions(plain(1, :distinct, buckets, :distinct, 1, 1), buckets).map(each => each.slips)
-    == [[:no_minimum], [:no_minimum, :no_maximum]]
+    == [[:no_minimum]]
 }
