@@ -65,22 +65,6 @@ fn suggest(stated: Problem, candidates: [List<Slip>], answer: Nat) -> List<Sugge
 // Three keys in four billion hash buckets are counted at once. With identical keys, or with the two
 // numbers swapped, the count would run out of memory before any cause was spoken.
 fn is_affordable(stated: Problem, guess: Problem) -> Bool {
-  guess.items <= max(stated.items, 1_000) and recurrence.estimated_steps(guess) <= allowance(stated)
-}
-
-// With a billion boxes, a version that needs steps for each would take hundreds of gigabytes.
-fn allowance(stated: Problem) -> i128 {
-  size = if stated.boxes < 1_000_000_000 {
-    size_of(stated)
-  } else {
-    recurrence.estimated_steps(stated)
-  }
-
-  max(size, 2_000_000)
-}
-
-// The falling factorial takes few steps, but most problems like it need steps for every box.
-fn size_of(problem: Problem) -> i128 {
-  steps = recurrence.estimated_steps(problem)
-  if recurrence.rule_for(problem) == :falling_factorial { steps * problem.boxes } else { steps }
+  guess.items <= max(stated.items, 1_000)
+    and recurrence.estimated_steps(guess) <= max(recurrence.estimated_steps(stated), 2_000_000)
 }

@@ -64,8 +64,8 @@ test "a few items in billions of boxes are diagnosed at once" {
   expect suggestions(plain(3, :distinct, buckets, :distinct), buckets).is_empty()
 }
 
-test "at most 1 item in each of a billion boxes or more is diagnosed at once" {
-  buckets = each(1_000_000_000, 4_000_000_000, 1 << 48)
+test "at most 1 item in each of a million boxes or more is diagnosed at once" {
+  buckets = each(1_000_000, 50_000_000, 999_999_999, 1_000_000_000, 4_000_000_000, 1 << 48)
   seating = plain(2, :distinct, buckets, :distinct, most: 1)
   expect suggestions(seating, 12_345).is_empty()
   expect find_causes(seating, Nat.from_u64(u64(buckets)).pow(2)).map(each => each.slips)
@@ -94,11 +94,12 @@ test "an altered problem is tried if its items times its boxes is at most a mill
   expect all_guesses(stated).has(plain(items, :identical, boxes, :distinct))
 }
 
-test "a problem that the falling factorial makes quick still has its large versions tried" {
+test "a problem that the falling factorial makes quick has only its quick versions tried" {
   (items, boxes) = each((1, 999_999_999), (3, 1_000_000), (50_000, 50_000))
   guesses = all_guesses(plain(items, :distinct, boxes, :distinct, most: 1))
-  expect guesses.has(plain(items, :identical, boxes, :distinct, most: 1))
-  expect guesses.has(plain(items, :distinct, boxes, :distinct, most: 2))
+  expect guesses.has(plain(items, :distinct, boxes, :distinct))
+  expect not guesses.has(plain(items, :identical, boxes, :distinct, most: 1))
+  expect not guesses.has(plain(items, :distinct, boxes, :distinct, most: 2))
 }
 
 type FewItems = Int where 1 <= it <= 1_000

@@ -21,7 +21,8 @@ test is_slow_after_count {
   "check 2000 identical 5 distinct boxes at least 2000 answer 0"            => false
   "check 52 distinct 4 distinct boxes exactly 13 answer 7"                  => false
   "check 23 distinct 365 distinct boxes answer 7"                           => false
-  "check 3 distinct 1000000 distinct boxes at most 1 answer 7"              => true
+  "check 3 distinct 500000 distinct boxes at most 1 answer 7"               => true
+  "check 3 distinct 1000000 distinct boxes at most 1 answer 7"              => false
   "check 3 distinct 4000000000 distinct boxes at most 1 answer 7"           => false
   "list 3 distinct 4000000000 distinct boxes at most 1 first 100000"        => true
   "list 3 distinct 4000000000 distinct boxes at most 1"                     => false

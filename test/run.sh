@@ -24,7 +24,10 @@ expect 0 'Your answer of 21 is correct.' check 5 identical items into 3 distinct
 expect 1 'You may have treated the boxes as identical, but they are distinct.' \
   check 52 distinct items into 4 distinct boxes exactly 13 answer 2235197406895366368301560000
 
+# Identical items are tried while they take at most two million steps.
 expect 1 'You may have treated the items as identical, but they are distinct.' \
+  check 2 distinct items into 666666 distinct boxes at most 1 answer 222221444445
+expect 1 'None of the altered assumptions that I tried gives your number.' \
   check 2 distinct items into 700000 distinct boxes at most 1 answer 244999650000
 
 # The partitions of 1,000.
