@@ -1,33 +1,61 @@
-// Looks for altered assumptions that reproduce a student's wrong answer.
+// Looks for altered assumptions and wrong methods that reproduce a student's wrong answer.
 import big { Nat }
 import ./problem { Problem }
 import ./recurrence
 import ./slip { Slip }
 import ./solver { Solution }
 import ./ways { number_of_ways }
+import ./wrong_method { Miscount }
 
 // `altered` is the solution of the problem that these slips lead to.
 pub data Suggestion { slips: List<Slip>, altered: Solution }
 
-pub fn find_causes(stated: Problem, answer: Nat) -> List<Suggestion> {
-  claim every suggestion in result { suggestion.altered.count.value() == answer.value() }
-  claim every suggestion in result { number_of_ways(suggestion.altered.problem) == answer.value() }
+pub data Causes { suggestions: List<Suggestion>, miscounts: List<Miscount> }
+
+pub fn Causes.count(self) -> Int { @suggestions.size + @miscounts.size }
+
+pub fn find_causes(solution: Solution, answer: Nat) -> Causes {
+  claim every suggestion in result.suggestions {
+    suggestion.altered.count.value() == answer.value()
+  }
+
+  claim every suggestion in result.suggestions {
+    number_of_ways(suggestion.altered.problem) == answer.value()
+  }
 
   // That number comes from the very slips that the student is told about.
-  claim every suggestion in result {
-    slip.apply_all(stated, suggestion.slips) == suggestion.altered.problem
+  claim every suggestion in result.suggestions {
+    slip.apply_all(solution.problem, suggestion.slips) == suggestion.altered.problem
+  }
+
+  singles = Causes {
+    suggestions: suggest(solution.problem, single_slips(), answer),
+    miscounts: find_miscounts(solution, answer),
   }
 
   // The more slips are combined, the likelier a match is to be chance. So pairs are a last resort.
-  found = suggest(stated, single_slips(), answer)
-  if found.is_empty() { suggest(stated, slip_pairs(), answer) } else { found }
+  if singles.count() > 0 { return singles }
+  Causes { suggestions: suggest(solution.problem, slip_pairs(), answer), miscounts: [] }
 }
 
-// Every altered problem that `find_causes` may count.
+pub fn find_miscounts(solution: Solution, answer: Nat) -> List<Miscount> {
+  if answer.is_zero() { return [] }
+
+  stated = solution.problem
+  var found = List<Miscount>()
+  for method in wrong_method.methods_for(stated) {
+    if method.side_problem(stated) is some(side) and not is_affordable(stated, side) { continue }
+    if method.reproduce(solution, answer) is some(miscount) { found.push(miscount) }
+  }
+
+  found
+}
+
+// Every altered problem that `find_causes` may count step by step.
 pub fn all_guesses(stated: Problem) -> List<Problem> {
-  (single_slips() + slip_pairs())
-    .filter_map(slips => slip.apply_all(stated, slips))
-    .filter(guess => is_affordable(stated, guess))
+  versions = (single_slips() + slip_pairs()).filter_map(slips => slip.apply_all(stated, slips))
+  sides = wrong_method.methods_for(stated).filter_map(method => method.side_problem(stated))
+  (versions + sides).filter(guess => is_affordable(stated, guess))
 }
 
 fn single_slips() -> List<List<Slip>> { Slip.all.map(only => List.filled(1, only)) }

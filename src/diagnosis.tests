@@ -1,7 +1,11 @@
 import ./model { plain, special_box }
 
+fn causes_of(stated: Problem, answer: Size) -> Causes {
+  find_causes(solver.solve(stated), Nat.from_u64(u64(answer)))
+}
+
 fn suggestions(stated: Problem, answer: Size) -> List<Suggestion> {
-  find_causes(stated, Nat.from_u64(u64(answer)))
+  causes_of(stated, answer).suggestions
 }
 
 fn suggests(stated: Problem, answer: Size, slips: [Slip]) -> Bool {
@@ -39,6 +43,15 @@ test "two slips are suggested only if no single one will do" {
   expect suggestions(onto, 21).map(each => each.slips) == [[:item_kind, :no_minimum]]
 }
 
+test "a wrong method is a single cause, and replaces pairs" {
+  stated = plain(4, :identical, 2, :distinct, 2, 2)
+  expect not suggest(stated, slip_pairs(), Nat.from_u64(2)).is_empty()
+
+  found = causes_of(stated, 2)
+  expect found.suggestions.is_empty()
+  expect found.miscounts.map(each => each.method) == [:times_box_orders]
+}
+
 test "a number that is merely close gets no suggestion" {
   expect suggestions(plain(6, :identical, 3, :distinct), each(728, 730)).is_empty()
 }
@@ -68,7 +81,8 @@ test "at most 1 item in each of a million boxes or more is diagnosed at once" {
   buckets = each(1_000_000, 50_000_000, 999_999_999, 1_000_000_000, 4_000_000_000, 1 << 48)
   seating = plain(2, :distinct, buckets, :distinct, most: 1)
   expect suggestions(seating, 12_345).is_empty()
-  expect find_causes(seating, Nat.from_u64(u64(buckets)).pow(2)).map(each => each.slips)
+  expect find_causes(solver.solve(seating), Nat.from_u64(u64(buckets)).pow(2)).suggestions
+      .map(each => each.slips)
     == [[:no_maximum]]
 }
 
@@ -127,7 +141,8 @@ test "a version with at most 1 item per box is tried, however many boxes there a
 test "each slip that leads to at most 1 item in each of a million boxes is found, and named once" {
   for (stated, mistake) in near_seatings(3, 1_000_000) {
     answer = Nat.from_u64(1_000_000 * 999_999 * 999_998)
-    expect find_causes(stated, answer).map(cause => cause.slips) == [[mistake]]
+    expect find_causes(solver.solve(stated), answer).suggestions.map(cause => cause.slips)
+      == [[mistake]]
   }
 }
 

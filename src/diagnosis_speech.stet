@@ -1,10 +1,12 @@
 // Tells the student the verdict, and where the reasoning may have gone astray.
 import big { Nat }
-import ./diagnosis { Suggestion }
+import ./arithmetic { Calculation }
+import ./diagnosis { Causes, Suggestion }
 import ./problem { Problem }
 import ./solver { Solution }
 import ./speech { number }
 import ./ways { number_of_ways }
+import ./wrong_method { Miscount, WrongMethod }
 
 pub spec fn verdict_sentence(answer: Int, right: Int) -> [u8] {
   verdict = if answer > right { "too high" } else if answer < right { "too low" } else { "correct" }
@@ -25,23 +27,31 @@ pub fn verdict(solution: Solution, answer: Nat) -> List<Text> {
   lines
 }
 
-pub fn causes(stated: Problem, suggestions: [Suggestion]) -> List<Text> {
+pub fn causes(stated: Problem, found: Causes) -> List<Text> {
   claim every describe_version returned version {
     every line in version { result.has(line) }
   }
 
-  if suggestions.is_empty() {
+  if found.count() == 0 {
     return [
       "None of the altered assumptions that I tried gives your number.",
       "To compare your working with mine, use the command word steps.",
     ]
   }
 
-  how_many = speech.counted(suggestions.size, "possible cause", "possible causes")
+  how_many = speech.counted(found.count(), "possible cause", "possible causes")
   var lines: List<Text> = ["I found {how_many}."]
-  for index, suggestion in suggestions {
-    if suggestions.size > 1 { lines.push("Cause {speech.label(index)}.") }
+  for index, suggestion in found.suggestions {
+    if found.count() > 1 { lines.push("Cause {speech.label(index)}.") }
     lines.append(describe(stated, suggestion))
+  }
+
+  for index, miscount in found.miscounts {
+    if found.count() > 1 {
+      lines.push("Cause {speech.label(found.suggestions.size + index)}.")
+    }
+
+    lines.append(describe_miscount(miscount))
   }
 
   lines.push("Numbers can match by chance, so take this as a clue.")
@@ -78,4 +88,29 @@ fn describe_version(altered: Solution) -> List<Text> {
   lines.append(speech.limits(altered.problem))
   lines.push("That version has {speech.ways(altered.count)}, which is exactly your number.")
   lines
+}
+
+pub fn describe_miscount(miscount: Miscount) -> List<Text> {
+  [
+    "You may have {mistake_in(miscount.method)}.",
+    flaw_in(miscount.method),
+    "That method gives {in_words(miscount.calculation)}, which is {number(miscount.outcome)}.",
+    "That is exactly your number.",
+  ]
+}
+
+table mistake_in(method: WrongMethod) -> Str {
+  :order_inside_boxes => "counted the order inside each box"
+  :times_box_orders   => "multiplied by the orders of the boxes"
+}
+
+table flaw_in(method: WrongMethod) -> Str {
+  :order_inside_boxes => "That order does not matter."
+  :times_box_orders   => "That fails when two boxes are empty, or have the same contents."
+}
+
+fn in_words(calculation: Calculation) -> Text {
+  match calculation {
+    :times(first, second) => "{number(first)} times {number(second)}"
+  }
 }

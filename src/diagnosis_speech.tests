@@ -9,7 +9,7 @@ fn heard(solution: Solution, given: Int) -> List<Text> {
   answer = Nat.from_u64(u64(given))
   said = verdict(solution, answer)
   if answer == solution.count { return said }
-  said + causes(solution.problem, diagnosis.find_causes(solution.problem, answer))
+  said + causes(solution.problem, diagnosis.find_causes(solution, answer))
 }
 
 test "every verdict is true and speakable, and each cause ends with the student's own number" {
@@ -22,6 +22,7 @@ test "every verdict is true and speakable, and each cause ends with the student'
       expect lines[0].ends_with(" is correct.") == (given == right)
       expect lines.count(line => line.starts_with("You may have "))
         == lines.count(line => line.starts_with("That version has {given} way"))
+          + lines.count(line => line.starts_with("That method") and line.ends_with(" is {given}."))
     }
   }
 }
@@ -121,6 +122,9 @@ fn expect_true_causes(stated: Problem, given: Int, lines: [Text]) -> List<Text> 
       expect any box in 0..stated.boxes { lead_to(stated, phrases, version, box) }
       expect phrases.filter(phrase => not is_true_of(model.meaning(version), phrase)) == []
       named.append(replace(edit phrases, []))
+    } else if line.starts_with("That method gives") {
+      // A method is never part of a pair. wrong_method.tests checks what is said of it.
+      expect replace(edit phrases, []).size == 1
     }
   }
 
@@ -178,7 +182,7 @@ test "a student who makes one slip hears the version that they solved, with one 
       answer = Nat.from_u64(u64(model.count_of(solved)))
       if answer == solution.count { continue }
 
-      found = diagnosis.find_causes(small, answer)
+      found = diagnosis.find_causes(solution, answer).suggestions
       expect found.count(each => model.meaning(each.altered.problem) == solved) == 1
       expect found.all(each => each.slips.size == 1)
     }

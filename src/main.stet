@@ -95,7 +95,7 @@ fn work(problem: Problem, task: Task) -> u8 {
     :check(answer) => {
       say_at_once(diagnosis_speech.verdict(solution, answer))
       if answer.compare(solution.count) != 0 {
-        say(diagnosis_speech.causes(problem, diagnosis.find_causes(problem, answer)))
+        say(diagnosis_speech.causes(problem, diagnosis.find_causes(solution, answer)))
         return wrong_answer
       }
     }

@@ -462,3 +462,55 @@ test "a student who allowed one item per box is told so, even with a million box
     }
   })
 }
+
+test "a student who counted the order inside each box is told so" with scenarios {
+  with_tool(() => {
+    asked = "check 5 distinct items into 3 distinct boxes at most 3 answer 1440"
+    expect run_command(asked) == CommandResult {
+      exit_code: 1,
+      stdout: """
+        The problem is to put 5 distinct items into 3 distinct boxes.
+        Each box holds at most 3 items.
+        Your answer of 1,440 is too high.
+        The answer is 210 ways.
+        I found 1 possible cause.
+        You may have counted the order inside each box.
+        That order does not matter.
+        That method gives 120 times 12, which is 1,440.
+        That is exactly your number.
+        Numbers can match by chance, so take this as a clue.
+        To hear the right method, use the command word solve.
+
+        """,
+    }
+  })
+}
+
+test "a wrong method is numbered after the altered assumptions" with scenarios {
+  with_tool(() => {
+    asked = "check 4 identical items into 4 distinct boxes at least 1 answer 24"
+    expect run_command(asked) == CommandResult {
+      exit_code: 1,
+      stdout: """
+        The problem is to put 4 identical items into 4 distinct boxes.
+        Each box holds at least 1 item.
+        Your answer of 24 is too high.
+        The answer is 1 way.
+        I found 2 possible causes.
+        Cause 1.
+        You may have treated the items as distinct, but they are identical.
+        In that version, you put 4 distinct items into 4 distinct boxes.
+        Each box holds at least 1 item.
+        That version has 24 ways, which is exactly your number.
+        Cause 2.
+        You may have multiplied by the orders of the boxes.
+        That fails when two boxes are empty, or have the same contents.
+        That method gives 1 times 24, which is 24.
+        That is exactly your number.
+        Numbers can match by chance, so take this as a clue.
+        To hear the right method, use the command word solve.
+
+        """,
+    }
+  })
+}

@@ -1,0 +1,64 @@
+// The classic ways to miscount a problem that was read rightly.
+import big { Nat }
+import ./arithmetic { Calculation, factorial_up_to }
+import ./problem { Problem }
+import ./solver { Solution }
+
+// Methods are said in this order.
+pub type WrongMethod = order_inside_boxes | times_box_orders
+
+// A wrong method, as it works out on one problem.
+pub type Miscount {
+  pub readonly method: WrongMethod,
+  pub readonly problem: Problem,
+  pub readonly calculation: Calculation,
+  pub readonly outcome: Nat,
+}
+
+pub fn methods_for(stated: Problem) -> List<WrongMethod> {
+  if stated.items < 2 or stated.boxes < 2 or not stated.is_possible() { return [] }
+  WrongMethod.all.filter(method => method.applies_to(stated))
+}
+
+fn WrongMethod.applies_to(self, stated: Problem) -> Bool {
+  kinds = (stated.item_kind, stated.box_kind)
+  match self {
+    :order_inside_boxes => kinds == (:distinct, :distinct)
+    :times_box_orders => stated.box_kind == :distinct and stated.special.is_empty()
+  }
+}
+
+// The other problem that the method needs to have counted step by step, if there is one.
+pub fn WrongMethod.side_problem(self, stated: Problem) -> Problem? {
+  match self {
+    :order_inside_boxes => Problem { ..stated, item_kind: :identical }
+    :times_box_orders => Problem { ..stated, box_kind: :identical, special: [] }
+  }
+}
+
+// Returns none unless the method gives exactly this answer.
+pub fn WrongMethod.reproduce(self, solution: Solution, answer: Nat) -> Miscount? {
+  calculation = try @work_toward(solution, answer)
+  if not calculation.gives(answer) { return none }
+  Miscount { method: self, problem: solution.problem, calculation, outcome: answer }
+}
+
+// Gives up as soon as one of the method's numbers is too large to lead to the answer.
+fn WrongMethod.work_toward(self, solution: Solution, answer: Nat) -> Calculation? {
+  stated = solution.problem
+  match self {
+    :order_inside_boxes => {
+      orders = try factorial_up_to(stated.items, answer)
+      :times(orders, try @side_count(stated, answer))
+    }
+    :times_box_orders => {
+      orders = try factorial_up_to(stated.boxes, answer)
+      :times(try @side_count(stated, answer), orders)
+    }
+  }
+}
+
+fn WrongMethod.side_count(self, stated: Problem, ceiling: Nat) -> Nat? {
+  side = @side_problem(stated) else panic("the method has a side problem")
+  solver.solve_up_to(side, ceiling)?.count
+}

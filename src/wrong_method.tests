@@ -1,0 +1,88 @@
+// Compares what a student hears with each method worked slowly, by trying every item in every box.
+import ./diagnosis
+import ./diagnosis_speech
+import ./listener
+import ./model { plain }
+
+// It's worked even where the method doesn't apply, to check that it isn't suggested there.
+type Worked { applies: Bool, mistake: Text, flaw: Text, first: Int, operation: Text, second: Int }
+
+fn factorial(n: Int) -> Int {
+  if n == 0 { 1 } else { n * factorial(n - 1) }
+}
+
+fn count(problem: Problem) -> Int { model.all_ways(problem).size }
+
+fn worked_slowly(stated: Problem) -> List<Worked> {
+  limits = model.limits_by_box(stated)
+  items_differ = stated.item_kind == :distinct
+  boxes_differ = stated.box_kind == :distinct
+  [
+    Worked {
+      applies: items_differ and boxes_differ,
+      mistake: "You may have counted the order inside each box.",
+      flaw: "That order does not matter.",
+      first: factorial(stated.items),
+      operation: "times",
+      second: count(Problem { ..stated, item_kind: :identical }),
+    },
+    Worked {
+      applies: boxes_differ and limits.all(limit => limit == limits[0]),
+      mistake: "You may have multiplied by the orders of the boxes.",
+      flaw: "That fails when two boxes are empty, or have the same contents.",
+      first: count(Problem { ..stated, box_kind: :identical, special: [] }),
+      operation: "times",
+      second: factorial(stated.boxes),
+    },
+  ]
+}
+
+fn Worked.outcome(self) -> Int {
+  match @operation {
+    "times" => @first * @second
+    else => panic("the model doesn't know this operation")
+  }
+}
+
+fn Worked.fits(self, given: Int) -> Bool { @applies and @outcome() == given }
+
+fn Worked.lines(self) -> List<Text> {
+  calculation = "{@first.with_commas()} {@operation} {@second.with_commas()}"
+  [
+    @mistake,
+    @flaw,
+    "That method gives {calculation}, which is {@outcome().with_commas()}.",
+    "That is exactly your number.",
+  ]
+}
+
+fn miscounts(solution: Solution, given: Int) -> List<Miscount> {
+  diagnosis.find_miscounts(solution, Nat.from_u64(u64(given)))
+}
+
+test "the methods that are heard are just those that give the student's number, in order" {
+  set_time_limit(120s)
+  var named = Set<WrongMethod>()
+  for small in model.small_requests(4, 4) + model.requests_with_own_limits() {
+    solution = solver.solve(small)
+    right = count(small)
+    all = worked_slowly(small)
+    nearby = all.flat_map(worked => [-1, 0, 1].map(gap => (worked.outcome() + gap).abs()))
+    for given in Set.of(nearby + [0]).filter(number => number != right) {
+      are_tried = small.items >= 2 and small.boxes >= 2 and given > 0 and right > 0
+      found = miscounts(solution, given)
+      heard = found.map(diagnosis_speech.describe_miscount)
+      expect heard
+        == all.filter(worked => are_tried and worked.fits(given)).map(worked => worked.lines())
+      for lines in heard { listener.expect_speakable(lines) }
+      named.extend(found.map(miscount => miscount.method))
+    }
+  }
+
+  expect named.size == WrongMethod.all.size
+}
+
+test "the orders of billions of boxes are never worked out" {
+  stated = plain(3, :distinct, each(4_000_000_000, 1 << 48), each(problem.Kind.all), most: 1)
+  expect miscounts(solver.solve(stated), 1 << 62).is_empty()
+}
