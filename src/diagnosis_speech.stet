@@ -100,11 +100,15 @@ pub fn describe_miscount(miscount: Miscount) -> List<Text> {
 }
 
 table mistake_in(method: WrongMethod) -> Str {
+  :minimums_first     => "filled each minimum first, and then placed the rest freely"
+  :bar_for_each_box   => "used one bar for each box"
   :order_inside_boxes => "counted the order inside each box"
   :times_box_orders   => "multiplied by the orders of the boxes"
 }
 
 table flaw_in(method: WrongMethod) -> Str {
+  :minimums_first     => "That counts some ways more than once."
+  :bar_for_each_box   => "Bars go between boxes, so you need one fewer."
   :order_inside_boxes => "That order does not matter."
   :times_box_orders   => "That fails when two boxes are empty, or have the same contents."
 }
@@ -112,5 +116,6 @@ table flaw_in(method: WrongMethod) -> Str {
 fn in_words(calculation: Calculation) -> Text {
   match calculation {
     :times(first, second) => "{number(first)} times {number(second)}"
+    :choose(n, k) => "{n.with_commas()} choose {k.with_commas()}"
   }
 }

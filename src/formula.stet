@@ -1,4 +1,6 @@
 // The textbook's closed form for a problem, where there is a short one.
+import big { Nat }
+import ./arithmetic
 import ./problem { Problem }
 import ./recurrence
 import ./ways { factorial, number_of_ways }
@@ -35,5 +37,22 @@ pub fn formula_for(problem: Problem) -> Formula? {
     :falling_factorial if items == boxes => :factorial_of(boxes)
     :falling_factorial => :factorial_over_factorial(boxes, boxes - items)
     else => none
+  }
+}
+
+// Follows the recurrence only as far as a power, or stars and bars, so it needs little memory. It
+// remembers no steps, and is only quick for distinct boxes of which at most one has a limit.
+pub fn count_by_formula(problem: Problem) -> Nat {
+  match formula_for(problem) {
+    some(:power(base, exponent)) => Nat.from_u64(u64(base)).pow(exponent)
+    some(:stars_and_bars(places, bars)) => arithmetic.choose(places, bars)
+    else => {
+      var count = Nat.from_u64(recurrence.starting_count(recurrence.rule_for(problem)))
+      for branch in recurrence.branches(problem) {
+        count = count.add(branch.choices.mul(count_by_formula(branch.rest)))
+      }
+
+      count
+    }
   }
 }

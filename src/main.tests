@@ -514,3 +514,49 @@ test "a wrong method is numbered after the altered assumptions" with scenarios {
     }
   })
 }
+
+test "a student who filled each minimum first is told so" with scenarios {
+  with_tool(() => {
+    asked = "check 5 distinct items into 3 distinct boxes at least 1 answer 540"
+    expect run_command(asked) == CommandResult {
+      exit_code: 1,
+      stdout: """
+        The problem is to put 5 distinct items into 3 distinct boxes.
+        Each box holds at least 1 item.
+        Your answer of 540 is too high.
+        The answer is 150 ways.
+        I found 1 possible cause.
+        You may have filled each minimum first, and then placed the rest freely.
+        That counts some ways more than once.
+        That method gives 60 times 9, which is 540.
+        That is exactly your number.
+        Numbers can match by chance, so take this as a clue.
+        To hear the right method, use the command word solve.
+
+        """,
+    }
+  })
+}
+
+test "a student who used one bar for each box is told so" with scenarios {
+  with_tool(() => {
+    asked = "check 10 identical items into 4 distinct boxes at least 1 answer 210"
+    expect run_command(asked) == CommandResult {
+      exit_code: 1,
+      stdout: """
+        The problem is to put 10 identical items into 4 distinct boxes.
+        Each box holds at least 1 item.
+        Your answer of 210 is too high.
+        The answer is 84 ways.
+        I found 1 possible cause.
+        You may have used one bar for each box.
+        Bars go between boxes, so you need one fewer.
+        That method gives 10 choose 4, which is 210.
+        That is exactly your number.
+        Numbers can match by chance, so take this as a clue.
+        To hear the right method, use the command word solve.
+
+        """,
+    }
+  })
+}

@@ -52,6 +52,8 @@ pub fn Problem.with_limits(self, usual: Limit, special: [SpecialBox]) -> Problem
   Problem { ..self, usual, special: special.filter(entry => entry.limit != usual) }
 }
 
+pub fn Problem.without_limits(self) -> Problem { Problem { ..self, usual: Limit {}, special: [] } }
+
 pub fn Problem.has_limits(self) -> Bool { @usual != Limit {} or not @special.is_empty() }
 
 pub fn Problem.has_maximum(self) -> Bool {

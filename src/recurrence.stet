@@ -1,6 +1,7 @@
 // Chooses the recurrence for a problem, and splits the problem into smaller ones by it. The count
 // and the explanation both come from this one split, so they can't drift apart.
 import big { Nat }
+import ./arithmetic { next_binomial }
 import ./problem { Count, Limit, Problem, SpecialBox }
 import ./ways { Span, boxes_of, number_of_ways, span_of, spans }
 
@@ -229,16 +230,6 @@ fn by_companions(problem: Problem) -> List<Branch> {
   }
 
   found
-}
-
-// Turns "n choose k" into "n choose k + 1".
-fn next_binomial(binomial: Nat, n: Count, k: Count) -> Nat {
-  proved require binomial.value() == ways.choose(n, k)
-  claim result.value() == ways.choose(n, k + 1) by { ways.choose_one_more(n, k) }
-
-  product = binomial.mul(Nat.from_u64(u64(n - k)))
-  division = product.div_rem(Nat.from_u64(u64(k + 1))) else panic("k + 1 isn't zero")
-  division.quotient
 }
 
 fn by_boxes_used(problem: Problem) -> List<Branch> {

@@ -1,11 +1,12 @@
 // The classic ways to miscount a problem that was read rightly.
 import big { Nat }
 import ./arithmetic { Calculation, factorial_up_to }
+import ./formula { count_by_formula }
 import ./problem { Problem }
 import ./solver { Solution }
 
 // Methods are said in this order.
-pub type WrongMethod = order_inside_boxes | times_box_orders
+pub type WrongMethod = minimums_first | bar_for_each_box | order_inside_boxes | times_box_orders
 
 // A wrong method, as it works out on one problem.
 pub type Miscount {
@@ -23,6 +24,8 @@ pub fn methods_for(stated: Problem) -> List<WrongMethod> {
 fn WrongMethod.applies_to(self, stated: Problem) -> Bool {
   kinds = (stated.item_kind, stated.box_kind)
   match self {
+    :minimums_first => kinds == (:distinct, :distinct) and not stated.has_maximum()
+    :bar_for_each_box => kinds == (:identical, :distinct) and not stated.has_maximum()
     :order_inside_boxes => kinds == (:distinct, :distinct)
     :times_box_orders => stated.box_kind == :distinct and stated.special.is_empty()
   }
@@ -31,6 +34,8 @@ fn WrongMethod.applies_to(self, stated: Problem) -> Bool {
 // The other problem that the method needs to have counted step by step, if there is one.
 pub fn WrongMethod.side_problem(self, stated: Problem) -> Problem? {
   match self {
+    :minimums_first => Problem { ..stated, items: Int(stated.needed()) }
+    :bar_for_each_box => none
     :order_inside_boxes => Problem { ..stated, item_kind: :identical }
     :times_box_orders => Problem { ..stated, box_kind: :identical, special: [] }
   }
@@ -46,7 +51,15 @@ pub fn WrongMethod.reproduce(self, solution: Solution, answer: Nat) -> Miscount?
 // Gives up as soon as one of the method's numbers is too large to lead to the answer.
 fn WrongMethod.work_toward(self, solution: Solution, answer: Nat) -> Calculation? {
   stated = solution.problem
+  spare = stated.items - Int(stated.needed())
   match self {
+    :minimums_first => {
+      // Choose the items for all the minimums together, and then share those out.
+      sharings = try @side_count(stated, answer)
+      fillings = arithmetic.choose(stated.items, stated.items - spare).mul(sharings)
+      :times(fillings, count_by_formula(Problem { ..stated.without_limits(), items: spare }))
+    }
+    :bar_for_each_box => :choose(spare + stated.boxes, stated.boxes)
     :order_inside_boxes => {
       orders = try factorial_up_to(stated.items, answer)
       :times(orders, try @side_count(stated, answer))

@@ -11,13 +11,40 @@ fn factorial(n: Int) -> Int {
   if n == 0 { 1 } else { n * factorial(n - 1) }
 }
 
+fn choose(n: Int, k: Int) -> Int {
+  if k > n { 0 } else { factorial(n) / factorial(k) / factorial(n - k) }
+}
+
 fn count(problem: Problem) -> Int { model.all_ways(problem).size }
 
 fn worked_slowly(stated: Problem) -> List<Worked> {
   limits = model.limits_by_box(stated)
   items_differ = stated.item_kind == :distinct
   boxes_differ = stated.box_kind == :distinct
+  has_no_maximum = limits.all(limit => limit.most is none)
+  var fillings = 1, spare: Int = stated.items
+  for limit in limits {
+    fillings *= choose(spare, limit.least)
+    spare = max(spare - limit.least, 0)
+  }
+
   [
+    Worked {
+      applies: items_differ and boxes_differ and has_no_maximum,
+      mistake: "You may have filled each minimum first, and then placed the rest freely.",
+      flaw: "That counts some ways more than once.",
+      first: fillings,
+      operation: "times",
+      second: stated.boxes.pow(spare),
+    },
+    Worked {
+      applies: not items_differ and boxes_differ and has_no_maximum,
+      mistake: "You may have used one bar for each box.",
+      flaw: "Bars go between boxes, so you need one fewer.",
+      first: spare + stated.boxes,
+      operation: "choose",
+      second: stated.boxes,
+    },
     Worked {
       applies: items_differ and boxes_differ,
       mistake: "You may have counted the order inside each box.",
@@ -40,6 +67,7 @@ fn worked_slowly(stated: Problem) -> List<Worked> {
 fn Worked.outcome(self) -> Int {
   match @operation {
     "times" => @first * @second
+    "choose" => choose(@first, @second)
     else => panic("the model doesn't know this operation")
   }
 }
