@@ -2,11 +2,13 @@
 import big { Nat }
 import ./ways
 
-pub type Calculation = times(Nat, Nat) | choose(Size, Size)
+pub type Calculation = times(Nat, Nat) | minus(Nat, Nat) | divided_by(Nat, Nat) | choose(Size, Size)
 
 pub fn Calculation.gives(self, outcome: Nat) -> Bool {
   match self {
     :times(first, second) => first.mul(second) == outcome
+    :minus(first, second) => first == outcome.add(second)
+    :divided_by(first, second) => not second.is_zero() and first == outcome.mul(second)
     :choose(n, k) => choose(n, k) == outcome
   }
 }

@@ -101,21 +101,29 @@ pub fn describe_miscount(miscount: Miscount) -> List<Text> {
 
 table mistake_in(method: WrongMethod) -> Str {
   :minimums_first     => "filled each minimum first, and then placed the rest freely"
+  :breaking_ways      => "counted the ways that break a limit"
   :bar_for_each_box   => "used one bar for each box"
   :order_inside_boxes => "counted the order inside each box"
   :times_box_orders   => "multiplied by the orders of the boxes"
+  :over_box_orders    => "divided by the orders of the boxes"
 }
+
+const fails_for_like_boxes = "That fails when two boxes are empty, or have the same contents."
 
 table flaw_in(method: WrongMethod) -> Str {
   :minimums_first     => "That counts some ways more than once."
+  :breaking_ways      => "Those must still be subtracted from all the ways."
   :bar_for_each_box   => "Bars go between boxes, so you need one fewer."
   :order_inside_boxes => "That order does not matter."
-  :times_box_orders   => "That fails when two boxes are empty, or have the same contents."
+  :times_box_orders   => fails_for_like_boxes
+  :over_box_orders    => fails_for_like_boxes
 }
 
 fn in_words(calculation: Calculation) -> Text {
   match calculation {
     :times(first, second) => "{number(first)} times {number(second)}"
+    :minus(first, second) => "{number(first)} minus {number(second)}"
+    :divided_by(first, second) => "{number(first)} divided by {number(second)}"
     :choose(n, k) => "{n.with_commas()} choose {k.with_commas()}"
   }
 }

@@ -560,3 +560,69 @@ test "a student who used one bar for each box is told so" with scenarios {
     }
   })
 }
+
+test "the ways that break a limit are recognised at once, in billions of boxes" with scenarios {
+  with_tool(() => {
+    asked =
+      "check 3 distinct items into 4000000000 distinct boxes at most 1 answer 47999999992000000000"
+    expect run_command(asked) == CommandResult {
+      exit_code: 1,
+      stdout: """
+        The problem is to put 3 distinct items into 4,000,000,000 distinct boxes.
+        Each box holds at most 1 item.
+        Your answer of 47,999,999,992,000,000,000 is too low.
+        The answer has 29 digits.
+        The answer is 63,999,999,952,000,000,008,000,000,000 ways.
+        I found 1 possible cause.
+        You may have counted the ways that break a limit.
+        Those must still be subtracted from all the ways.
+        That method gives 64,000,000,000,000,000,000,000,000,000 minus 63,999,999,952,000,000,008,000,000,000, which is 47,999,999,992,000,000,000.
+        That is exactly your number.
+        Numbers can match by chance, so take this as a clue.
+        To hear the right method, use the command word solve.
+
+        """,
+    }
+  })
+}
+
+test "a student who divided by the orders of the boxes is told so" with scenarios {
+  with_tool(() => {
+    asked = "check 10 identical items into 3 identical boxes answer 11"
+    expect run_command(asked) == CommandResult {
+      exit_code: 1,
+      stdout: """
+        The problem is to put 10 identical items into 3 identical boxes.
+        Each box holds any number of items, or none.
+        Your answer of 11 is too low.
+        The answer is 14 ways.
+        I found 1 possible cause.
+        You may have divided by the orders of the boxes.
+        That fails when two boxes are empty, or have the same contents.
+        That method gives 66 divided by 6, which is 11.
+        That is exactly your number.
+        Numbers can match by chance, so take this as a clue.
+        To hear the right method, use the command word solve.
+
+        """,
+    }
+  })
+}
+
+test "a division is never rounded to fit an answer" with scenarios {
+  with_tool(() => {
+    asked = "check 5 distinct items into 3 identical boxes answer 40"
+    expect run_command(asked) == CommandResult {
+      exit_code: 1,
+      stdout: """
+        The problem is to put 5 distinct items into 3 identical boxes.
+        Each box holds any number of items, or none.
+        Your answer of 40 is too low.
+        The answer is 41 ways.
+        None of the altered assumptions that I tried gives your number.
+        To compare your working with mine, use the command word steps.
+
+        """,
+    }
+  })
+}

@@ -6,7 +6,13 @@ import ./problem { Problem }
 import ./solver { Solution }
 
 // Methods are said in this order.
-pub type WrongMethod = minimums_first | bar_for_each_box | order_inside_boxes | times_box_orders
+pub type WrongMethod =
+  | minimums_first
+  | breaking_ways
+  | bar_for_each_box
+  | order_inside_boxes
+  | times_box_orders
+  | over_box_orders
 
 // A wrong method, as it works out on one problem.
 pub type Miscount {
@@ -25,9 +31,11 @@ fn WrongMethod.applies_to(self, stated: Problem) -> Bool {
   kinds = (stated.item_kind, stated.box_kind)
   match self {
     :minimums_first => kinds == (:distinct, :distinct) and not stated.has_maximum()
+    :breaking_ways => stated.has_limits()  // Without any it gives 0, which is never tried.
     :bar_for_each_box => kinds == (:identical, :distinct) and not stated.has_maximum()
     :order_inside_boxes => kinds == (:distinct, :distinct)
     :times_box_orders => stated.box_kind == :distinct and stated.special.is_empty()
+    :over_box_orders => stated.box_kind == :identical
   }
 }
 
@@ -35,9 +43,11 @@ fn WrongMethod.applies_to(self, stated: Problem) -> Bool {
 pub fn WrongMethod.side_problem(self, stated: Problem) -> Problem? {
   match self {
     :minimums_first => Problem { ..stated, items: Int(stated.needed()) }
-    :bar_for_each_box => none
+    :breaking_ways if stated.box_kind == :identical => stated.without_limits()
     :order_inside_boxes => Problem { ..stated, item_kind: :identical }
     :times_box_orders => Problem { ..stated, box_kind: :identical, special: [] }
+    :over_box_orders => Problem { ..stated, box_kind: :distinct }
+    :breaking_ways | :bar_for_each_box => none
   }
 }
 
@@ -59,6 +69,14 @@ fn WrongMethod.work_toward(self, solution: Solution, answer: Nat) -> Calculation
       fillings = arithmetic.choose(stated.items, stated.items - spare).mul(sharings)
       :times(fillings, count_by_formula(Problem { ..stated.without_limits(), items: spare }))
     }
+    :breaking_ways => {
+      total = match stated.box_kind {
+        :distinct => count_by_formula(stated.without_limits())
+        :identical => try @side_count(stated, answer.add(solution.count))
+      }
+
+      :minus(total, solution.count)
+    }
     :bar_for_each_box => :choose(spare + stated.boxes, stated.boxes)
     :order_inside_boxes => {
       orders = try factorial_up_to(stated.items, answer)
@@ -67,6 +85,12 @@ fn WrongMethod.work_toward(self, solution: Solution, answer: Nat) -> Calculation
     :times_box_orders => {
       orders = try factorial_up_to(stated.boxes, answer)
       :times(try @side_count(stated, answer), orders)
+    }
+    :over_box_orders => {
+      // The count that is divided can't be above this one, which is quick.
+      most = count_by_formula(Problem { ..stated.without_limits(), box_kind: :distinct })
+      orders = try factorial_up_to(stated.boxes, most)
+      :divided_by(try @side_count(stated, answer.mul(orders)), orders)
     }
   }
 }

@@ -22,6 +22,7 @@ fn worked_slowly(stated: Problem) -> List<Worked> {
   items_differ = stated.item_kind == :distinct
   boxes_differ = stated.box_kind == :distinct
   has_no_maximum = limits.all(limit => limit.most is none)
+  unlimited = model.all_ways(plain(stated.items, stated.item_kind, stated.boxes, stated.box_kind))
   var fillings = 1, spare: Int = stated.items
   for limit in limits {
     fillings *= choose(spare, limit.least)
@@ -36,6 +37,14 @@ fn worked_slowly(stated: Problem) -> List<Worked> {
       first: fillings,
       operation: "times",
       second: stated.boxes.pow(spare),
+    },
+    Worked {
+      applies: true,
+      mistake: "You may have counted the ways that break a limit.",
+      flaw: "Those must still be subtracted from all the ways.",
+      first: unlimited.size,
+      operation: "minus",
+      second: count(stated),
     },
     Worked {
       applies: not items_differ and boxes_differ and has_no_maximum,
@@ -61,18 +70,31 @@ fn worked_slowly(stated: Problem) -> List<Worked> {
       operation: "times",
       second: factorial(stated.boxes),
     },
+    Worked {
+      applies: not boxes_differ,
+      mistake: "You may have divided by the orders of the boxes.",
+      flaw: "That fails when two boxes are empty, or have the same contents.",
+      first: count(Problem { ..stated, box_kind: :distinct }),
+      operation: "divided by",
+      second: factorial(stated.boxes),
+    },
   ]
 }
 
 fn Worked.outcome(self) -> Int {
   match @operation {
     "times" => @first * @second
+    "minus" => @first - @second
+    "divided by" => @first / @second
     "choose" => choose(@first, @second)
     else => panic("the model doesn't know this operation")
   }
 }
 
-fn Worked.fits(self, given: Int) -> Bool { @applies and @outcome() == given }
+fn Worked.fits(self, given: Int) -> Bool {
+  is_fraction = @operation == "divided by" and @first % @second != 0
+  @applies and @outcome() == given and not is_fraction
+}
 
 fn Worked.lines(self) -> List<Text> {
   calculation = "{@first.with_commas()} {@operation} {@second.with_commas()}"
