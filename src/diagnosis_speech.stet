@@ -101,6 +101,7 @@ pub fn describe_miscount(miscount: Miscount) -> List<Text> {
 
 table mistake_in(method: WrongMethod) -> Str {
   :minimums_first     => "filled each minimum first, and then placed the rest freely"
+  :nothing_added_back => "subtracted the ways that break each box's limit, and added nothing back"
   :breaking_ways      => "counted the ways that break a limit"
   :bar_for_each_box   => "used one bar for each box"
   :order_inside_boxes => "counted the order inside each box"
@@ -112,6 +113,7 @@ const fails_for_like_boxes = "That fails when two boxes are empty, or have the s
 
 table flaw_in(method: WrongMethod) -> Str {
   :minimums_first     => "That counts some ways more than once."
+  :nothing_added_back => "A way that breaks two limits is then subtracted twice."
   :breaking_ways      => "Those must still be subtracted from all the ways."
   :bar_for_each_box   => "Bars go between boxes, so you need one fewer."
   :order_inside_boxes => "That order does not matter."

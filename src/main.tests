@@ -626,3 +626,27 @@ test "a division is never rounded to fit an answer" with scenarios {
     }
   })
 }
+
+test "a student who added nothing back is told so" with scenarios {
+  with_tool(() => {
+    asked = "check 9 identical items into 4 distinct boxes at most 4 box 1 at least 1 answer 25"
+    expect run_command(asked) == CommandResult {
+      exit_code: 1,
+      stdout: """
+        The problem is to put 9 identical items into 4 distinct boxes.
+        Box 1 holds from 1 to 4 items.
+        Each remaining box holds at most 4 items.
+        Your answer of 25 is too low.
+        The answer is 70 ways.
+        I found 1 possible cause.
+        You may have subtracted the ways that break each box's limit, and added nothing back.
+        A way that breaks two limits is then subtracted twice.
+        That method gives 220 minus 195, which is 25.
+        That is exactly your number.
+        Numbers can match by chance, so take this as a clue.
+        To hear the right method, use the command word solve.
+
+        """,
+    }
+  })
+}

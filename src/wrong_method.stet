@@ -2,12 +2,13 @@
 import big { Nat }
 import ./arithmetic { Calculation, factorial_up_to }
 import ./formula { count_by_formula }
-import ./problem { Problem }
+import ./problem { Limit, Problem, SpecialBox }
 import ./solver { Solution }
 
 // Methods are said in this order.
 pub type WrongMethod =
   | minimums_first
+  | nothing_added_back
   | breaking_ways
   | bar_for_each_box
   | order_inside_boxes
@@ -31,6 +32,7 @@ fn WrongMethod.applies_to(self, stated: Problem) -> Bool {
   kinds = (stated.item_kind, stated.box_kind)
   match self {
     :minimums_first => kinds == (:distinct, :distinct) and not stated.has_maximum()
+    :nothing_added_back => stated.box_kind == :distinct
     :breaking_ways => stated.has_limits()  // Without any it gives 0, which is never tried.
     :bar_for_each_box => kinds == (:identical, :distinct) and not stated.has_maximum()
     :order_inside_boxes => kinds == (:distinct, :distinct)
@@ -47,7 +49,7 @@ pub fn WrongMethod.side_problem(self, stated: Problem) -> Problem? {
     :order_inside_boxes => Problem { ..stated, item_kind: :identical }
     :times_box_orders => Problem { ..stated, box_kind: :identical, special: [] }
     :over_box_orders => Problem { ..stated, box_kind: :distinct }
-    :breaking_ways | :bar_for_each_box => none
+    :nothing_added_back | :breaking_ways | :bar_for_each_box => none
   }
 }
 
@@ -68,6 +70,10 @@ fn WrongMethod.work_toward(self, solution: Solution, answer: Nat) -> Calculation
       sharings = try @side_count(stated, answer)
       fillings = arithmetic.choose(stated.items, stated.items - spare).mul(sharings)
       :times(fillings, count_by_formula(Problem { ..stated.without_limits(), items: spare }))
+    }
+    :nothing_added_back => {
+      total = count_by_formula(stated.without_limits())
+      :minus(total, count_breaks_box_by_box(stated, total))
     }
     :breaking_ways => {
       total = match stated.box_kind {
@@ -98,4 +104,17 @@ fn WrongMethod.work_toward(self, solution: Solution, answer: Nat) -> Calculation
 fn WrongMethod.side_count(self, stated: Problem, ceiling: Nat) -> Nat? {
   side = @side_problem(stated) else panic("the method has a side problem")
   solver.solve_up_to(side, ceiling)?.count
+}
+
+// There may be billions of usual boxes, so one of them stands for all.
+fn count_breaks_box_by_box(stated: Problem, total: Nat) -> Nat {
+  var sum = count_breaks(stated, stated.usual, total).mul(Nat.from_u64(u64(stated.usual_boxes())))
+  for entry in stated.special { sum = sum.add(count_breaks(stated, entry.limit, total)) }
+  sum
+}
+
+// The ways in which one box breaks this limit. It makes no difference which box that is.
+fn count_breaks(stated: Problem, limit: Limit, total: Nat) -> Nat {
+  keeping = stated.with_limits(Limit {}, [SpecialBox { box: 0, limit }])
+  total.checked_sub(count_by_formula(keeping)) else panic("a limit adds no ways")
 }

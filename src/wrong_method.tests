@@ -23,8 +23,11 @@ fn worked_slowly(stated: Problem) -> List<Worked> {
   boxes_differ = stated.box_kind == :distinct
   has_no_maximum = limits.all(limit => limit.most is none)
   unlimited = model.all_ways(plain(stated.items, stated.item_kind, stated.boxes, stated.box_kind))
-  var fillings = 1, spare: Int = stated.items
-  for limit in limits {
+  var fillings = 1, spare: Int = stated.items, breaks = 0
+  for box, limit in limits {
+    breaks += unlimited.count(
+      way => way[box].size < limit.least or way[box].size > (limit.most else stated.items)
+    )
     fillings *= choose(spare, limit.least)
     spare = max(spare - limit.least, 0)
   }
@@ -37,6 +40,14 @@ fn worked_slowly(stated: Problem) -> List<Worked> {
       first: fillings,
       operation: "times",
       second: stated.boxes.pow(spare),
+    },
+    Worked {
+      applies: boxes_differ,
+      mistake: "You may have subtracted the ways that break each box's limit, and added nothing back.",
+      flaw: "A way that breaks two limits is then subtracted twice.",
+      first: unlimited.size,
+      operation: "minus",
+      second: breaks,
     },
     Worked {
       applies: true,
@@ -135,4 +146,15 @@ test "the methods that are heard are just those that give the student's number, 
 test "the orders of billions of boxes are never worked out" {
   stated = plain(3, :distinct, each(4_000_000_000, 1 << 48), each(problem.Kind.all), most: 1)
   expect miscounts(solver.solve(stated), 1 << 62).is_empty()
+}
+
+test "the ways that break each of billions of limits are added up at once" {
+  boxes = Nat.from_u64(4_000_000_000)
+  solution = solver.solve(plain(4, :distinct, 4_000_000_000, :distinct, most: 1))
+
+  // Four items make two pairs in 3 ways, and each placing of two pairs is subtracted twice.
+  twice = boxes.mul(Nat.from_u64(3 * 3_999_999_999))
+  answer = solution.count.checked_sub(twice) else panic("most ways have no pair")
+  expect diagnosis.find_miscounts(solution, answer).map(each => each.method)
+    == [:nothing_added_back]
 }
