@@ -2,7 +2,7 @@
 import big { Nat }
 import ./arithmetic { Calculation, factorial_up_to }
 import ./formula { count_by_formula }
-import ./problem { Limit, Problem, SpecialBox }
+import ./problem { Count, Limit, Problem, SpecialBox }
 import ./solver { Solution }
 
 // Methods are said in this order.
@@ -78,7 +78,9 @@ fn WrongMethod.work_toward(self, solution: Solution, answer: Nat) -> Calculation
     :breaking_ways => {
       total = match stated.box_kind {
         :distinct => count_by_formula(stated.without_limits())
-        :identical => try @side_count(stated, answer.add(solution.count))
+        :identical if could_be_breaking_ways(stated, answer) =>
+          try @side_count(stated, answer.add(solution.count))
+        :identical => return none
       }
 
       :minus(total, solution.count)
@@ -104,6 +106,15 @@ fn WrongMethod.work_toward(self, solution: Solution, answer: Nat) -> Calculation
 fn WrongMethod.side_count(self, stated: Problem, ceiling: Nat) -> Nat? {
   side = @side_problem(stated) else panic("the method has a side problem")
   solver.solve_up_to(side, ceiling)?.count
+}
+
+// The total for identical boxes can need far more memory than the stated problem. So first count
+// just the ways in which one box has the smallest size that breaks the limit, up to the answer.
+fn could_be_breaking_ways(stated: Problem, answer: Nat) -> Bool {
+  size = if stated.usual.least > 0 { 0 } else { stated.usual.most_of(stated.items) + 1 }
+  items = Count.of(stated.items - size) else return false
+  others = Problem { ..stated.without_limits(), items, boxes: stated.boxes - 1 }
+  solver.solve_up_to(others, answer) is not none
 }
 
 // There may be billions of usual boxes, so one of them stands for all.

@@ -72,6 +72,17 @@ expect_warning check 5000 identical items into 50 distinct boxes at least 2000 \
 expect_promptly 6 'The answer is 0 ways.' \
   check 5000 identical items into 50 distinct boxes at least 2000 answer "$(printf '1%0300d' 0)"
 
+# A wrong method takes little memory for a total that is far larger than the stated problem's working.
+for request in \
+  'check 2000 distinct items into 1000 identical boxes exactly 2 answer 7' \
+  'check 5000 identical items into 5000 distinct boxes at least 1 answer 7'
+do
+  (
+    export STET_MEMORY=100M
+    expect 1 'None of the altered assumptions that I tried gives your number.' "$request"
+  )
+done
+
 # A request that can't fit in memory ends in plain sentences.
 expect 3 'I had to stop, because this request needs too much memory.' \
   list 2 distinct items into 281474976710656 distinct boxes box 281474976710656 at most 1
