@@ -43,12 +43,18 @@ pub fn formula_for(problem: Problem) -> Formula? {
 // Follows the recurrence only as far as a power, or stars and bars, so it needs little memory. It
 // remembers no steps, and is only quick for distinct boxes of which at most one has a limit.
 pub fn count_by_formula(problem: Problem) -> Nat {
+  claim result.value() == number_of_ways(problem)
+
   match formula_for(problem) {
-    some(:power(base, exponent)) => Nat.from_u64(u64(base)).pow(exponent)
+    some(:power(base, exponent)) => arithmetic.power(base, exponent)
     some(:stars_and_bars(places, bars)) => arithmetic.choose(places, bars)
     else => {
-      var count = Nat.from_u64(recurrence.starting_count(recurrence.rule_for(problem)))
-      for branch in recurrence.branches(problem) {
+      start = recurrence.starting_count(recurrence.rule_for(problem))
+      branches = recurrence.branches(problem)
+      var count = Nat.from_u64(start)
+      for done, branch in branches {
+        invariant count.value() == start + recurrence.total_ways(branches[..done])
+
         count = count.add(branch.choices.mul(count_by_formula(branch.rest)))
       }
 

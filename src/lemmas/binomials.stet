@@ -20,6 +20,17 @@ pub proof fn choose_one_more(n: Int, k: Int) {
   }
 }
 
+pub proof fn choose_the_others(n: Int, k: Int) {
+  require n >= 0
+  claim choose(n, k) == choose(n, n - k)
+  decreases n
+
+  if n > 0 {
+    choose_the_others(n - 1, k)
+    choose_the_others(n - 1, k - 1)
+  }
+}
+
 pub spec fn Boxes.without(self, box: Int) -> Boxes {
   if 0 <= box < @known.size { Boxes { ..self, known: @known.without(box) } } else { self }
 }
