@@ -2,7 +2,7 @@
 import ./problem { Limit, Problem, SpecialBox }
 
 part lemmas/sequences, lemmas/standard_order, lemmas/spans, lemmas/shares, lemmas/partitions
-part lemmas/placings, lemmas/binomials, lemmas/stirling
+part lemmas/placings, lemmas/binomials, lemmas/stirling, lemmas/breaks
 
 // Every item is in a box, and every box is within its limit. For distinct items, a case gives the
 // box of each item. For identical items, it gives the number of items in each box.

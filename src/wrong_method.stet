@@ -4,6 +4,7 @@ import ./arithmetic { Calculation, factorial_up_to }
 import ./formula { count_by_formula }
 import ./problem { Count, Limit, Problem, SpecialBox }
 import ./solver { Solution }
+import ./ways { number_of_ways, span_of, unlimited, ways_that_break, ways_that_keep }
 
 // Methods are said in this order.
 pub type WrongMethod =
@@ -24,11 +25,12 @@ pub type Miscount {
 }
 
 pub fn methods_for(stated: Problem) -> List<WrongMethod> {
-  if stated.items < 2 or stated.boxes < 2 or not stated.is_possible() { return [] }
   WrongMethod.all.filter(method => method.applies_to(stated))
 }
 
-fn WrongMethod.applies_to(self, stated: Problem) -> Bool {
+pub fn WrongMethod.applies_to(self, stated: Problem) -> Bool {
+  if stated.items < 2 or stated.boxes < 2 or not stated.is_possible() { return false }
+
   kinds = (stated.item_kind, stated.box_kind)
   match self {
     :minimums_first => kinds == (:distinct, :distinct) and not stated.has_maximum()
@@ -55,6 +57,8 @@ pub fn WrongMethod.side_problem(self, stated: Problem) -> Problem? {
 
 // Returns none unless the method gives exactly this answer.
 pub fn WrongMethod.reproduce(self, solution: Solution, answer: Nat) -> Miscount? {
+  proved require @applies_to(solution.problem)
+
   calculation = try @work_toward(solution, answer)
   if not calculation.gives(answer) { return none }
   Miscount { method: self, problem: solution.problem, calculation, outcome: answer }
@@ -62,6 +66,8 @@ pub fn WrongMethod.reproduce(self, solution: Solution, answer: Nat) -> Miscount?
 
 // Gives up as soon as one of the method's numbers is too large to lead to the answer.
 fn WrongMethod.work_toward(self, solution: Solution, answer: Nat) -> Calculation? {
+  proved require @applies_to(solution.problem)
+
   stated = solution.problem
   spare = stated.items - Int(stated.needed())
   match self {
@@ -119,13 +125,30 @@ fn could_be_breaking_ways(stated: Problem, answer: Nat) -> Bool {
 
 // There may be billions of usual boxes, so one of them stands for all.
 fn count_breaks_box_by_box(stated: Problem, total: Nat) -> Nat {
-  var sum = count_breaks(stated, stated.usual, total).mul(Nat.from_u64(u64(stated.usual_boxes())))
-  for entry in stated.special { sum = sum.add(count_breaks(stated, entry.limit, total)) }
-  sum
+  proved require stated.box_kind == :distinct, stated.boxes > 0
+  proved require total.value() == number_of_ways(unlimited(stated))
+  claim result.value() == range_list(0, stated.boxes).sum(box => ways_that_break(stated, box)) by {
+    ways.breaks_by_limit(stated)
+  }
+
+  var sum = Nat.zero()
+  for done, entry in stated.special {
+    invariant sum.value() == stated.special[..done].sum(
+      each => total.value() - ways_that_keep(stated, span_of(each.limit))
+    )
+
+    sum = sum.add(count_breaks(stated, entry.limit, total))
+  }
+
+  sum.add(count_breaks(stated, stated.usual, total).mul(Nat.from_u64(u64(stated.usual_boxes()))))
 }
 
 // The ways in which one box breaks this limit. It makes no difference which box that is.
 fn count_breaks(stated: Problem, limit: Limit, total: Nat) -> Nat {
+  proved require stated.box_kind == :distinct, stated.boxes > 0
+  claim result.value() == total.value() - ways_that_keep(stated, span_of(limit))
+
   keeping = stated.with_limits(Limit {}, [SpecialBox { box: 0, limit }])
+  proof ways.any_box_can_keep_it(keeping, stated, 0, limit)
   total.checked_sub(count_by_formula(keeping)) else panic("a limit adds no ways")
 }
