@@ -28,6 +28,10 @@ pub fn find_causes(solution: Solution, answer: Nat) -> Causes {
     slip.apply_all(solution.problem, suggestion.slips) == suggestion.altered.problem
   }
 
+  claim every miscount in result.miscounts {
+    miscount.problem == solution.problem and miscount.outcome == answer
+  }
+
   singles = Causes {
     suggestions: suggest(solution.problem, single_slips(), answer),
     miscounts: find_miscounts(solution, answer),
@@ -39,6 +43,10 @@ pub fn find_causes(solution: Solution, answer: Nat) -> Causes {
 }
 
 pub fn find_miscounts(solution: Solution, answer: Nat) -> List<Miscount> {
+  claim every miscount in result {
+    miscount.problem == solution.problem and miscount.outcome == answer
+  }
+
   if answer.is_zero() { return [] }
 
   stated = solution.problem

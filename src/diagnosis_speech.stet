@@ -32,6 +32,10 @@ pub fn causes(stated: Problem, found: Causes) -> List<Text> {
     every line in version { result.has(line) }
   }
 
+  claim every describe_miscount returned working {
+    every line in working { result.has(line) }
+  }
+
   if found.count() == 0 {
     return [
       "None of the altered assumptions that I tried gives your number.",
@@ -91,6 +95,13 @@ fn describe_version(altered: Solution) -> List<Text> {
 }
 
 pub fn describe_miscount(miscount: Miscount) -> List<Text> {
+  // The calculation that is read out is the one whose outcome follows it.
+  claim result.size == 4
+  claim result[2]
+    == "That method gives {in_words(miscount.calculation)}, which is "
+      + decimal_with_commas(miscount.outcome.value())
+      + "."
+
   [
     "You may have {mistake_in(miscount.method)}.",
     flaw_in(miscount.method),

@@ -24,6 +24,12 @@ spec fn is_said(sentence: [u8]) -> Bool {
   any Console.print(line) returned _ { line == sentence }
 }
 
+spec fn has_heard_verdict(task: Task, right: Int) -> Bool {
+  task is :check(given)
+    and is_said(diagnosis_speech.verdict_sentence(given.value(), right))
+    and is_said(speech.answer_sentence(right))
+}
+
 fn say(lines: [Text]) {
   claim every line in lines { is_said(line) }
 
@@ -65,11 +71,8 @@ fn work(problem: Problem, task: Task) -> u8 {
   }
 
   // The search for a cause may be slow, or be stopped, so the verdict doesn't wait for it.
-  claim before diagnosis.suggest(_, _, _) {
-    task is :check(given)
-      and is_said(diagnosis_speech.verdict_sentence(given.value(), right))
-      and is_said(speech.answer_sentence(right))
-  }
+  claim before diagnosis.suggest(_, _, _) { has_heard_verdict(task, right) }
+  claim before diagnosis.find_miscounts(_, _) { has_heard_verdict(task, right) }
 
   // No version is read out unless it has the student's number.
   claim before diagnosis_speech.describe_version(altered) {
@@ -78,6 +81,15 @@ fn work(problem: Problem, task: Task) -> u8 {
 
   // Each version is read out whole.
   claim after diagnosis_speech.describe_version returned lines {
+    every line in lines { is_said(line) }
+  }
+
+  // No wrong method is read out unless it gives the student's number, on the student's problem.
+  claim before diagnosis_speech.describe_miscount(miscount) {
+    task is :check(given) and miscount.problem == problem and miscount.outcome == given
+  }
+
+  claim after diagnosis_speech.describe_miscount returned lines {
     every line in lines { is_said(line) }
   }
 

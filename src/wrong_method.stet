@@ -4,7 +4,7 @@ import ./arithmetic { Calculation, factorial_up_to }
 import ./formula { count_by_formula }
 import ./problem { Count, Limit, Problem, SpecialBox }
 import ./solver { Solution }
-import ./ways { number_of_ways, span_of, unlimited, ways_that_break, ways_that_keep }
+import ./ways { box_limit, number_of_ways, span_of, unlimited, ways_that_break, ways_that_keep }
 
 // Methods are said in this order.
 pub type WrongMethod =
@@ -23,12 +23,66 @@ pub type Miscount {
   pub readonly calculation: Calculation,
   pub readonly outcome: Nat,
 }
+  claim is_meant_for(@method, @problem)
+  claim is_working(@method, @problem, @calculation)
+  claim @calculation.works_out_to(@outcome.value())
+
+spec fn is_meant_for(method: WrongMethod, stated: Problem) -> Bool {
+  items_differ = stated.item_kind == :distinct
+  boxes_differ = stated.box_kind == :distinct
+  has_no_maximum = every box in 0..stated.boxes { box_limit(stated, box).most is none }
+  are_alike = every box in 0..stated.boxes { box_limit(stated, box) == box_limit(stated, 0) }
+  stated.items >= 2 and stated.boxes >= 2 and match method {
+    :minimums_first => items_differ and boxes_differ and has_no_maximum
+    :nothing_added_back => boxes_differ
+    :breaking_ways => true
+    :bar_for_each_box => not items_differ and boxes_differ and has_no_maximum
+    :order_inside_boxes => items_differ and boxes_differ
+    :times_box_orders => boxes_differ and are_alike
+    :over_box_orders => not boxes_differ
+  }
+}
+
+// What a student who follows the method writes down, in terms of true numbers of ways.
+spec fn is_working(method: WrongMethod, stated: Problem, calculation: Calculation) -> Bool {
+  Problem { items, boxes, .. } = stated
+  needed = ways.total_minimum(stated)
+  if not (0 <= needed <= items) { return false }
+
+  total = number_of_ways(unlimited(stated))
+  match (method, calculation) {
+    (:minimums_first, :times(fillings, rest)) => fillings.value()
+        == ways.choose(items, needed) * number_of_ways(Problem { ..stated, items: needed })
+      and rest.value() == number_of_ways(Problem { ..unlimited(stated), items: items - needed })
+    (:nothing_added_back, :minus(all, breaks)) => all.value() == total
+      and breaks.value() == range_list(0, boxes).sum(box => ways_that_break(stated, box))
+    (:breaking_ways, :minus(all, right)) =>
+      all.value() == total and right.value() == number_of_ways(stated)
+    (:bar_for_each_box, :choose(places, bars)) => places == items - needed + boxes and bars == boxes
+    (:order_inside_boxes, :times(orders, count)) => orders.value() == ways.factorial(items)
+      and count.value() == number_of_ways(Problem { ..stated, item_kind: :identical })
+    (:times_box_orders, :times(count, orders)) => orders.value() == ways.factorial(boxes)
+      and count.value() == number_of_ways(Problem {
+        ..stated,
+        box_kind: :identical,
+        usual: box_limit(stated, 0),
+        special: [],
+      })
+    (:over_box_orders, :divided_by(count, orders)) => orders.value() == ways.factorial(boxes)
+      and count.value() == number_of_ways(Problem { ..stated, box_kind: :distinct })
+    else => false
+  }
+}
 
 pub fn methods_for(stated: Problem) -> List<WrongMethod> {
   WrongMethod.all.filter(method => method.applies_to(stated))
 }
 
 pub fn WrongMethod.applies_to(self, stated: Problem) -> Bool {
+  claim if result { is_meant_for(self, stated) } by {
+    ways.special_boxes_have_their_limits(stated.usual, stated.special, stated.boxes)
+  }
+
   if stated.items < 2 or stated.boxes < 2 or not stated.is_possible() { return false }
 
   kinds = (stated.item_kind, stated.box_kind)
@@ -58,6 +112,9 @@ pub fn WrongMethod.side_problem(self, stated: Problem) -> Problem? {
 // Returns none unless the method gives exactly this answer.
 pub fn WrongMethod.reproduce(self, solution: Solution, answer: Nat) -> Miscount? {
   proved require @applies_to(solution.problem)
+  claim if result is some(miscount) {
+    miscount.problem == solution.problem and miscount.outcome == answer
+  }
 
   calculation = try @work_toward(solution, answer)
   if not calculation.gives(answer) { return none }
@@ -67,6 +124,7 @@ pub fn WrongMethod.reproduce(self, solution: Solution, answer: Nat) -> Miscount?
 // Gives up as soon as one of the method's numbers is too large to lead to the answer.
 fn WrongMethod.work_toward(self, solution: Solution, answer: Nat) -> Calculation? {
   proved require @applies_to(solution.problem)
+  claim if result is some(calculation) { is_working(self, solution.problem, calculation) }
 
   stated = solution.problem
   spare = stated.items - Int(stated.needed())
