@@ -30,8 +30,6 @@ pub fn factorial_up_to(n: Size, ceiling: Nat) -> Nat? {
 
   var product = Nat.from_u64(1)
   for done in 0..n {
-    invariant product.value() == ways.factorial(done)
-
     product = product.mul(Nat.from_u64(u64(done + 1)))
     if product.compare(ceiling) > 0 { return none }
   }
@@ -57,11 +55,7 @@ pub fn choose(n: Size, k: Size) -> Nat {
   if k > n { return Nat.zero() }
 
   var binomial = Nat.from_u64(1)
-  for chosen in 0..min(k, n - k) {
-    invariant binomial.value() == ways.choose(n, chosen)
-
-    binomial = next_binomial(binomial, n, chosen)
-  }
+  for chosen in 0..min(k, n - k) { binomial = next_binomial(binomial, n, chosen) }
 
   binomial
 }

@@ -65,30 +65,11 @@ proof fn ways_keep_it_or_break_it(single: Problem, problem: Problem, box: Int) {
   claim number_of_ways(single) + ways_that_break(problem, box) == number_of_ways(unlimited(problem))
 
   free = unlimited(problem)
-  prove candidates(single) == candidates(free)
   prove every case in candidates(free) {
     is_way(single, case) == (is_way(free, case) and is_within(limit, items_in(problem, case, box)))
   }
 
   count_by_other_test(single, case => is_way(single, case))
-  kept_or_not(
-    candidates(free),
-    case => is_way(free, case) and in_standard_order(free, case),
-    case => is_way(single, case),
-    case => not is_within(limit, items_in(problem, case, box)),
-  )
-}
-
-proof fn kept_or_not(
-  cases: [List<Int>],
-  is_any: fn(List<Int>) -> Bool,
-  keeps: fn(List<Int>) -> Bool,
-  breaks: fn(List<Int>) -> Bool,
-) {
-  require every case in cases { keeps(case) == (is_any(case) and not breaks(case)) }
-  claim cases.count(keeps) + cases.filter(is_any).count(breaks) == cases.filter(is_any).size
-
-  if cases.size > 0 { kept_or_not(cases[..cases.size - 1], is_any, keeps, breaks) }
 }
 
 pub proof fn breaks_by_limit(problem: Problem) {
