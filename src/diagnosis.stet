@@ -59,11 +59,12 @@ pub fn find_miscounts(solution: Solution, answer: Nat) -> List<Miscount> {
   found
 }
 
-// Every altered problem that `find_causes` may count step by step.
+// Every altered problem that `find_causes` may count. A wrong method's side problem is one of
+// these, or else is no larger than the stated problem.
 pub fn all_guesses(stated: Problem) -> List<Problem> {
-  versions = (single_slips() + slip_pairs()).filter_map(slips => slip.apply_all(stated, slips))
-  sides = wrong_method.methods_for(stated).filter_map(method => method.side_problem(stated))
-  (versions + sides).filter(guess => is_affordable(stated, guess))
+  (single_slips() + slip_pairs())
+    .filter_map(slips => slip.apply_all(stated, slips))
+    .filter(guess => is_affordable(stated, guess))
 }
 
 fn single_slips() -> List<List<Slip>> { Slip.all.map(only => List.filled(1, only)) }

@@ -151,3 +151,12 @@ test "a single slip replaces pairs, however many boxes its version has" {
   expect suggestions(plain(1, :distinct, buckets, :distinct, 1, 1), buckets).map(each => each.slips)
     == [[:no_minimum]]
 }
+
+test "a wrong method counts nothing large that the warning doesn't know of" {
+  for small in model.small_requests(6, 4) + model.requests_with_own_limits() {
+    for side in wrong_method.methods_for(small).filter_map(method => method.side_problem(small)) {
+      is_smaller = side == Problem { ..small, items: min(side.items, small.items) }
+      expect is_smaller or all_guesses(small).has(side)
+    }
+  }
+}

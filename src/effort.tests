@@ -2,6 +2,7 @@ import big { Nat }
 import ./explanation
 import ./model
 import ./problem { Kind }
+import ./wrong_method
 
 // Whether a request's count is quick, and what follows it isn't.
 fn is_slow_after_count(sentence: Str) -> Bool {
@@ -20,6 +21,7 @@ test is_slow_after_count {
   "check 2000 identical 5 distinct boxes at least 2000 answer 7"            => true
   "check 2000 identical 5 distinct boxes at least 2000 answer 0"            => false
   "check 52 distinct 4 distinct boxes exactly 13 answer 7"                  => false
+  "check 163 distinct 104 distinct boxes answer 7"                          => false
   "check 23 distinct 365 distinct boxes answer 7"                           => false
   "check 3 distinct 500000 distinct boxes at most 1 answer 7"               => true
   "check 3 distinct 1000000 distinct boxes at most 1 answer 7"              => false
@@ -50,7 +52,9 @@ test "the largest check with no warning takes at most two million steps" {
     stated = larger
   }
 
-  expect diagnosis.all_guesses(stated).sum(guess => solver.solve(guess).counts.size) <= 2_000_000
+  sides = wrong_method.methods_for(stated).filter_map(method => method.side_problem(stated))
+  counted = diagnosis.all_guesses(stated) + sides
+  expect counted.sum(guess => solver.solve(guess).counts.size) <= 2_000_000
 }
 
 test "a few items, at most 1 per box, are counted with no warning in any number of boxes" (
