@@ -1,7 +1,7 @@
 # Counting problems read aloud
 
 `counting` counts the ways to put items into boxes. It explains the recurrence in short sentences
-for a screen reader, lists the cases, and looks for the assumption behind a wrong answer.
+for a screen reader, lists the cases, and looks for the assumption or method behind a wrong answer.
 
 ## Build it
 
@@ -18,14 +18,16 @@ Type a command word, and then the problem. There are no dashes to type or hear.
     counting solve 3 distinct items into 365 distinct boxes at most 1
     counting list 4 identical items into 3 distinct boxes at most 3 box 2 exactly 1
     counting check 5 identical items into 3 distinct boxes answer 243
+    counting check 5 distinct items into 3 distinct boxes at least 1 answer 540
     counting help
 
 - `solve` gives the answer, the method and the main step.
 - `steps` gives the whole working, from the simplest problem up.
 - `list` reads out the cases, one on each line. It stops after 50, unless you end with words such
   as `first 200`.
-- `check` tests your answer. For the example above, it says "You may have treated the items as
-  distinct, but they are identical."
+- `check` tests your answer. For the first check above, it says "You may have treated the items as
+  distinct, but they are identical." For the second, it names the first wrong method below, and says
+  "That method gives 60 times 9, which is 540."
 
 Items and boxes are each `distinct` or `identical`. A limit is `at least`, `at most` or `exactly`,
 and then a number. Limits for every box come first. Limits after `box 2` are for that box alone.
@@ -43,6 +45,24 @@ It goes by an estimate, so some quick work gets a warning, and a wait of a few s
 A request may use about half of the machine's memory, or half of `STET_MEMORY` if you set that to a
 size such as `4G`. If it needs more, you hear a few lines of technical report, and then "I had to
 stop, because this request needs too much memory."
+
+## The wrong methods that `check` knows
+
+The total is your problem's count without any limits.
+
+1. Filling each minimum first, for distinct items and boxes with no maximum: the ways to choose the
+   items for every minimum, times the ways to place the rest without limits.
+2. Adding nothing back, for distinct boxes: the total, minus the sum over all boxes of the ways that
+   break that box's limit.
+3. Counting the ways that break a limit: the total, minus the right count.
+4. Using one bar for each box, for identical items and distinct boxes with no maximum: the items left
+   after the minimums plus the boxes, choose the boxes.
+5. Counting the order inside each box, for distinct items and boxes: the factorial of the items, times
+   the count with identical items.
+6. Multiplying by the orders of distinct boxes that all have the same limits: the count with identical
+   boxes, times the factorial of the boxes.
+7. Dividing by the orders of identical boxes: the count with distinct boxes, divided by the factorial
+   of the boxes.
 
 ## What is proved
 
@@ -65,6 +85,10 @@ say that the command finishes, or has enough memory to.
 - A version of the problem is suggested only if its true number of ways is exactly your number.
   The items, boxes and limits after "In that version" are taken from that same version, and all its
   lines are printed. Putting them into words is only tested.
+- A wrong method is suggested only if it is for your kind of problem, its two numbers are truly those
+  that the list above gives for your problem, and they work out to exactly your number, with no
+  rounding. All four of its lines are printed. That they name the right method, and put its
+  calculation into the right words, is only tested.
 
 ## What is checked on every run
 
@@ -93,8 +117,11 @@ tested.
   count before working it out.
 - That a misunderstanding which gives your number is found, and that each one that is named changes
   the problem, and doesn't contradict the version that follows it.
+- That every wrong method which gives your number is found, unless it needs too large a count, and is
+  said in order after the altered assumptions. That it replaces pairs of them, and that none is tried
+  if your number or the right one is 0.
 - That the falling factorial is the rule that is named for "at most 1", and that a few items in any
-  number of boxes are then counted with no warning.
+  number of boxes are then counted with no warning. In billions of boxes, they are checked at once too.
 - That slow work gets its warning, and that work stops when it needs too much memory, on a few
   requests of each kind.
 
