@@ -1,10 +1,11 @@
 # Notes
 
 ## Open questions
-- Should a problem with a special box be sized by the steps that it really takes, as the falling
-  factorial alone now is? It's sized as if every box took steps, since the warning of `solve` goes by
-  the same estimate. So `check 3 distinct 4000000000 distinct boxes at most 1 box 2 at most 2 answer 7`
-  still runs out of memory after its verdict.
+- Is it right to read a long formula back in parts? The ticket shows one sentence, but a formula may
+  have any number of terms, and rule 2 keeps sentences short. So it's split only where that sentence
+  would have over 20 words.
+- May a formula pass through a fraction on its way to a whole number? It may for now, so
+  `7 divided by 2 times 6` is 21. One that ends in a fraction is refused, as `answer 3.5` is.
 
 ## Rules that must always hold
 1. The count that I hear is exactly the number of ways for the problem that I stated.
@@ -17,9 +18,12 @@
 6. A right answer is never called wrong, and a wrong one is never called right.
 7. With the falling factorial alone, the working has at most one step more than I have items,
    however many boxes there are.
-8. A formula that I hear works out to the count that I heard.
+8. A formula that I hear works out to the count that I heard. My own works out to the value that I
+   hear with it.
 9. A wrong method is suggested only if it really gives my number exactly, on my problem.
 10. I hear a true verdict before any search begins.
+11. A formula gets the same verdict, causes and exit code as its value typed in digits.
+12. If my answer is a plain number, I hear nothing about formulas, even in a refusal.
 
 ## Other rules
 - The sentences are in English.
@@ -29,7 +33,8 @@
   bound that's given twice, is refused.
 - A single box's minimum or maximum replaces the general one, and the box keeps the other bound.
 - A limit for a single box is refused if the boxes are identical, since it would tell that box apart.
-- A number of items, boxes or cases, or a limit, is at most 2 to the power 48. An answer has no limit.
+- A number of items, boxes or cases, or a limit, is at most 2 to the power 48. An answer has no limit,
+  and nor has a number that is a whole term of a formula.
 - `different` and `distinguishable` mean distinct, and `indistinguishable` means identical. `with`,
   `and` and `holds` may join limits. Any other unexpected word is refused.
 - Distinct items in distinct boxes that each hold at most 1, with no minimum, are explained by the
@@ -42,6 +47,10 @@
 - The warning about slow work is said at most once, straight after the problem is read back. The work
   then goes ahead, however long it takes.
 - If its main step has more than six possibilities, `solve` reads five and totals the others.
+- My formula is worked out before anything is said, since it may yet be refused. So a slow one gets no
+  warning. It's read back after any warning about the problem, just before the verdict.
+- A formula is read back in one sentence if that has at most 20 words. Otherwise each term has its own
+  line, and the value comes last.
 - `check` gives the right count after a wrong answer.
 - `check` suggests every single cause that fits: first the altered assumptions, and then the wrong
   methods, in README.md's order, all numbered together. Only if there is none does it suggest every
@@ -57,3 +66,5 @@
 - `check` doesn't try an altered problem that is both larger than the stated one and large in itself:
   over 1,000 items, or over about two million steps. The falling factorial is sized by its items alone,
   however many boxes it has. A wrong method may be skipped if it needs the count of such a problem.
+- A problem with a special box is sized as if every box took steps, both for the warning and for which
+  altered problems are tried.
