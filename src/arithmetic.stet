@@ -24,6 +24,13 @@ pub fn Calculation.gives(self, outcome: Nat) -> Bool {
   }
 }
 
+pub fn factorial(n: Size) -> Nat {
+  var product = Nat.from_u64(1)
+  for done in 0..n { product = product.mul(Nat.from_u64(u64(done + 1))) }
+
+  product
+}
+
 // Returns none as soon as it's above the ceiling, so `n` may be in the billions.
 pub fn factorial_up_to(n: Size, ceiling: Nat) -> Nat? {
   claim if result is some(found) { found.value() == ways.factorial(n) }

@@ -25,6 +25,6 @@ pub fn task_may_be_slow(solution: Solution, task: Task) -> Bool {
   match task {
     :explain(_) => false
     :list(wanted) => listing.estimated_steps(solution, wanted) > 100_000_000.0
-    :check(answer) => answer != solution.count and search_may_be_slow(solution.problem)
+    :check(given) => given.number != solution.count and search_may_be_slow(solution.problem)
   }
 }

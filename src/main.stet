@@ -4,6 +4,7 @@
 import io
 import runtime
 import tasks
+import ./answer_speech
 import ./diagnosis
 import ./diagnosis_speech
 import ./effort
@@ -86,7 +87,7 @@ fn work(problem: Problem, task: Task) -> u8 {
 
   // No wrong method is read out unless it gives the student's number, on the student's problem.
   claim before diagnosis_speech.describe_miscount(miscount) {
-    task is :check(given) and miscount.problem == problem and miscount.outcome == given
+    task is :check(given) and miscount.problem == problem and miscount.outcome == given.number
   }
 
   claim after diagnosis_speech.describe_miscount returned lines {
@@ -104,10 +105,11 @@ fn work(problem: Problem, task: Task) -> u8 {
     :explain(detail) => explanation.explain(solution, detail, lines => say(lines))
     :list(wanted) =>
       listing_speech.speak(solution, listing.list(solution, wanted), lines => say(lines))
-    :check(answer) => {
-      say_at_once(diagnosis_speech.verdict(solution, answer))
-      if answer.compare(solution.count) != 0 {
-        say(diagnosis_speech.causes(problem, diagnosis.find_causes(solution, answer)))
+    :check(given) => {
+      say(answer_speech.read_back(given))
+      say_at_once(diagnosis_speech.verdict(solution, given.number))
+      if given.number.compare(solution.count) != 0 {
+        say(diagnosis_speech.causes(problem, diagnosis.find_causes(solution, given.number)))
         return wrong_answer
       }
     }

@@ -650,3 +650,88 @@ test "a student who added nothing back is told so" with scenarios {
     }
   })
 }
+
+test "a formula is read back just before the verdict" with scenarios {
+  with_tool(() => {
+    asked = "check 5 identical items into 3 distinct boxes"
+    formula = "7 choose 2"
+    expect run_command("{asked} answer {formula}") == CommandResult {
+      stdout: """
+        The problem is to put 5 identical items into 3 distinct boxes.
+        Each box holds any number of items, or none.
+        Your formula is 7 choose 2, which is 21.
+        Your answer of 21 is correct.
+
+        """,
+    }
+  })
+}
+
+test "a wrong formula gets its cause" with scenarios {
+  with_tool(() => {
+    asked = "check 5 identical items into 3 distinct boxes"
+    formula = "3 to the power 5"
+    expect run_command("{asked} answer {formula}") == CommandResult {
+      exit_code: 1,
+      stdout: """
+        The problem is to put 5 identical items into 3 distinct boxes.
+        Each box holds any number of items, or none.
+        Your formula is 3 to the power 5, which is 243.
+        Your answer of 243 is too high.
+        The answer is 21 ways.
+        I found 1 possible cause.
+        You may have treated the items as distinct, but they are identical.
+        In that version, you put 5 distinct items into 3 distinct boxes.
+        Each box holds any number of items, or none.
+        That version has 243 ways, which is exactly your number.
+        Numbers can match by chance, so take this as a clue.
+        To hear the right method, use the command word solve.
+
+        """,
+    }
+  })
+}
+
+test "choosing more than there are gives 0, and is read back in Western digits" with scenarios {
+  with_tool(() => {
+    asked = "check 5 identical items into 3 distinct boxes at most 1"
+    formula = "٣ choose ٥"
+    expect run_command("{asked} answer {formula}") == CommandResult {
+      stdout: """
+        The problem is to put 5 identical items into 3 distinct boxes.
+        Each box holds at most 1 item.
+        Your formula is 3 choose 5, which is 0.
+        Your answer of 0 is correct.
+
+        """,
+    }
+  })
+}
+
+fn expect_refused(formula: Str, reason: Str) {
+  expect run_command("check 5 identical items into 3 distinct boxes answer {formula}")
+    == CommandResult { exit_code: 2, stderr: "{reason}\nFor an example, type counting help.\n" }
+}
+
+test "a formula that is refused gets its reason, and nothing else is said" with scenarios {
+  with_tool(() => {
+    expect_refused(
+      "10001 factorial",
+      "The number before the word factorial is too large.\nIt may be at most 10,000.",
+    )
+  })
+}
+
+test "the warning about slow work comes before the formula" with scenarios {
+  with_tool(() => {
+    expect run_command("check 2000 identical 2 distinct boxes answer 2001 choose 1").stdout == """
+      The problem is to put 2,000 identical items into 2 distinct boxes.
+      Each box holds any number of items, or none.
+      This problem is large, so it may take a while.
+      To stop, press Control C.
+      Your formula is 2,001 choose 1, which is 2,001.
+      Your answer of 2,001 is correct.
+
+      """
+  })
+}

@@ -1,5 +1,6 @@
 // The whole command line: a command word, a problem, and anything else that the command needs.
-import big { Nat }
+import ./answer { Answer }
+import ./answer_reader
 import ./explanation { Detail }
 import ./problem { Count, Problem }
 import ./reader
@@ -10,7 +11,7 @@ const usual_cases = 50
 
 type Command = solve | steps | list | check
 
-pub type Task = explain(Detail) | list(wanted: Count) | check(answer: Nat)
+pub type Task = explain(Detail) | list(wanted: Count) | check(Answer)
 
 pub type Request = help | work(Problem, Task)
 
@@ -43,7 +44,7 @@ pub fn parse(sentence: Str) -> Request {
     :solve => :explain(:main_step)
     :steps => :explain(:every_step)
     :list => :list(read_wanted(edit input))
-    :check => :check(read_answer(edit input))
+    :check => :check(answer_reader.read_answer(edit input))
   }
 
   // This is what's left when the student recalls a check, and changes only its command word.
@@ -81,14 +82,4 @@ fn read_wanted(edit input: Words) -> Count {
 
   if not input.is_done() { fail input.expected("nothing after the number of cases") }
   wanted
-}
-
-fn read_answer(edit input: Words) -> Nat {
-  if not input.accept(["answer"]) {
-    fail input.expected("a limit, or the word answer and then your number")
-  }
-
-  answer = input.number("your answer")
-  if not input.is_done() { fail input.expected("nothing after your answer") }
-  answer
 }

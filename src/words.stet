@@ -25,6 +25,13 @@ pub fn Words.accept(edit self, choices: [Str]) -> Bool {
   true
 }
 
+// Moves past all of these words, which have to come next, in this order.
+pub fn Words.insist_on(edit self, phrase: [Str]) {
+  for word in phrase {
+    if not @accept([word]) { fail @expected("the word {word}") }
+  }
+}
+
 // A refusal that says what should have come next.
 pub fn Words.expected(self, wanted: Str) -> Refusal {
   found: Text = match @all.get(@at) {
