@@ -1,6 +1,6 @@
-// Reads the student's answer, such as "answer 21" or "answer 7 choose 2".
+// Reads the student's answer, such as "answer 21" or "answer 7 choose 2 times 3 factorial".
 import big { Nat }
-import ./answer { Answer, Operand, Term }
+import ./answer { Answer, Link, Operand, Operation, Term }
 import ./words { Refusal, Words }
 
 // The answer is the rest of the sentence.
@@ -10,8 +10,22 @@ pub fn read_answer(edit input: Words) -> Answer {
   }
 
   first = read_term(edit input, "your answer")
+  var links = List<Link>()
+  while read_operation(edit input) is some(operation) {
+    links.push(Link { operation, term: read_term(edit input, "the next number of your formula") })
+  }
+
   if not input.is_done() { fail input.expected("nothing after your answer") }
-  answer.work_out(first)
+  answer.work_out(first, links) catch flaw {
+    fail Refusal { lines: ["I cannot check your formula.", flaw.reason] }
+  }
+}
+
+fn read_operation(edit input: Words) -> Operation? {
+  if input.accept(["times"]) { return :times }
+  if not input.accept(["divided"]) { return none }
+  input.insist_on(["by"])
+  :divided_by
 }
 
 fn read_term(edit input: Words, meaning: Str) -> Term {

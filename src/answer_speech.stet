@@ -5,7 +5,10 @@ import ./speech
 pub fn read_back(given: Answer) -> List<Text> {
   if not given.is_formula() { return [] }
 
-  ["Your formula is {in_words(given.first)}, which is {speech.number(given.number)}."]
+  var parts: List<Text> = [in_words(given.first)]
+  for link in given.links { parts.push("{link.operation.words} {in_words(link.term)}") }
+
+  ["Your formula is {parts.join(" ")}, which is {speech.number(given.number)}."]
 }
 
 fn in_words(term: Term) -> Text {

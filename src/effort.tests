@@ -45,7 +45,7 @@ fn is_warned_of(stated: Problem, task: Task) -> Bool {
 // This counts the steps that are really worked, so it doesn't share a mistake with the estimate.
 test "the largest check with no warning takes at most two million steps" {
   set_time_limit(120s)
-  task = Task.check(answer.work_out(:number(Nat.from_u64(1 << 63))))
+  task = Task.check(answer.work_out(:number(Nat.from_u64(1 << 63)), []))
   var stated = model.plain(each(1, 3), each(Kind.all), 1_000, :distinct, each(0, 1), 2)
   loop {
     larger = Problem { ..stated, boxes: stated.boxes * 5 / 4 }
@@ -64,5 +64,8 @@ test "a few items, at most 1 per box, are counted with no warning in any number 
 ) {
   seating = model.plain(items, :distinct, boxes, :distinct, most: 1)
   expect not is_warned_of(seating, :explain(each(explanation.Detail.all)))
-  expect not is_warned_of(seating, :check(answer.work_out(:number(solver.solve(seating).count))))
+  expect not is_warned_of(
+    seating,
+    :check(answer.work_out(:number(solver.solve(seating).count), [])),
+  )
 }

@@ -1,6 +1,7 @@
 // These tests run the real main on a simulated machine.
 import server/scenarios { CommandResult, run_command }
 import ./listener
+import ./words
 
 fn with_tool(scene: fn()) { scenarios.run(main, autostart: false, scene) }
 
@@ -719,6 +720,11 @@ test "a formula that is refused gets its reason, and nothing else is said" with 
       "10001 factorial",
       "The number before the word factorial is too large.\nIt may be at most 10,000.",
     )
+    expect_refused("21 divided by 2 choose 7", "I cannot check your formula.\nIt divides by 0.")
+    expect_refused(
+      "7 choose 2 times",
+      "The request ends too soon.\nI expected the next number of your formula.",
+    )
   })
 }
 
@@ -733,5 +739,86 @@ test "the warning about slow work comes before the formula" with scenarios {
       Your answer of 2,001 is correct.
 
       """
+  })
+}
+
+test "a formula's numbers are read back with commas" with scenarios {
+  with_tool(() => {
+    asked = "check 3 distinct items into 1500 distinct boxes at most 1"
+    formula = "1,500 factorial divided by 1497 factorial"
+    expect run_command("{asked} answer {formula}") == CommandResult {
+      stdout: """
+        The problem is to put 3 distinct items into 1,500 distinct boxes.
+        Each box holds at most 1 item.
+        Your formula is 1,500 factorial divided by 1,497 factorial, which is 3,368,253,000.
+        Your answer of 3,368,253,000 is correct.
+
+        """,
+    }
+  })
+}
+
+test "a formula that follows a wrong method is told so" with scenarios {
+  with_tool(() => {
+    asked = "check 5 distinct items into 3 distinct boxes at least 1"
+    formula = "5 factorial divided by 2 times 3 to the power 2"
+    expect run_command("{asked} answer {formula}") == CommandResult {
+      exit_code: 1,
+      stdout: """
+        The problem is to put 5 distinct items into 3 distinct boxes.
+        Each box holds at least 1 item.
+        Your formula is 5 factorial divided by 2 times 3 to the power 2, which is 540.
+        Your answer of 540 is too high.
+        The answer is 150 ways.
+        I found 1 possible cause.
+        You may have filled each minimum first, and then placed the rest freely.
+        That counts some ways more than once.
+        That method gives 60 times 9, which is 540.
+        That is exactly your number.
+        Numbers can match by chance, so take this as a clue.
+        To hear the right method, use the command word solve.
+
+        """,
+    }
+  })
+}
+
+test "help speaks of formulas straight after the word answer" {
+  expect request.help.contains("""
+    For check, end with the word answer and your number, such as answer 243.
+    Your answer may also be a formula, such as answer 7 choose 2 times 3 factorial.
+    """)
+}
+
+test "formulas are for the answer alone" {
+  asked = each(
+    "check 3 factorial identical items into 3 distinct boxes answer 28",
+    "check 5 identical items into 3 distinct boxes at most 2 times 2 answer 18",
+    "list 5 identical items into 3 distinct boxes first 3 factorial",
+    "solve 5 identical items into 3 distinct boxes answer 7 choose 2",
+  )
+  expect request.parse(asked) fails words.Refusal { .. }
+}
+
+test "a formula gets the same verdict, causes and exit code as its value in digits" with scenarios {
+  with_tool(() => {
+    for stated in ["5 identical 3 distinct boxes", "5 distinct 3 distinct boxes at least 1"] {
+      for (formula, value) in [
+        ("7 divided by 2 times 6", "21"),
+        ("25 times 3 factorial", "150"),
+        ("3 to the power 5", "243"),
+        ("8 choose 3", "56"),
+        ("60 times 9", "540"),
+        ("7 factorial", "5,040"),
+        ("2 choose 7", "0"),
+      ] {
+        plain = run_command("check {stated} answer {value}")
+        read_back = "Your formula is {formula}, which is {value}."
+        expect run_command("check {stated} answer {formula}") == CommandResult {
+          ..plain,
+          stdout: plain.stdout.replace("Your answer of", "{read_back}\nYour answer of"),
+        }
+      }
+    }
   })
 }

@@ -31,6 +31,7 @@ pub const help = """
   After those, you can limit a single box with words such as box 2 at most 3.
   A list stops after {usual_cases} cases, unless you end with words such as first 200.
   For check, end with the word answer and your number, such as answer 243.
+  Your answer may also be a formula, such as answer 7 choose 2 times 3 factorial.
   You may type numbers in Western digits or in Arabic Indic digits.
   """
 
