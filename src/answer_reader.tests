@@ -1,6 +1,6 @@
 import ./listener
 
-pub fn typed(formula: Str) -> Answer {
+fn typed(formula: Str) -> Answer {
   var input = Words("answer {formula}")
   read_answer(edit input)
 }

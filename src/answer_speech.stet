@@ -2,13 +2,25 @@
 import ./answer { Answer, Term }
 import ./speech
 
+const most_words_in_a_sentence = 20
+
 pub fn read_back(given: Answer) -> List<Text> {
   if not given.is_formula() { return [] }
 
   var parts: List<Text> = [in_words(given.first)]
   for link in given.links { parts.push("{link.operation.words} {in_words(link.term)}") }
 
-  ["Your formula is {parts.join(" ")}, which is {speech.number(given.number)}."]
+  ending = ", which is {speech.number(given.number)}."
+  sentence = "Your formula is {parts.join(" ")}{ending}"
+  if sentence.words().count() <= most_words_in_a_sentence { return [sentence] }
+
+  var lines: List<Text> = ["Your formula is long, so I will read it in parts."]
+  for index, piece in parts {
+    lines.push("{if index == 0 { "It starts with" } else { "Then" }} {piece}.")
+  }
+
+  lines.push("That is the whole formula{ending}")
+  lines
 }
 
 fn in_words(term: Term) -> Text {
