@@ -118,33 +118,16 @@ fn work(problem: Problem, task: Task) -> u8 {
   0
 }
 
-// Left to itself, the work could take all of the machine's memory, and be killed without a word.
-// Half is left for the student's other programs, such as the screen reader.
-fn work_within_memory(problem: Problem, task: Task) -> u8 {
-  claim result == too_large or any work(stated, wanted) returned code {
-    stated == problem and wanted == task and result == code
-  }
-
-  limits = tasks.Limits { memory: (runtime.read(:memory_limit) else Size.max_items()) / 2 }
-  tasks.isolated(limits, f: () => work(problem, task)) catch stop {
-    if stop.reason is not :memory { panic("the work stopped before its end") }
-    io.print_error("I had to stop, because this request needs too much memory.")
-    io.print_error("Try again with smaller numbers.")
-    too_large
-  }
-}
-
-fn main() -> u8 {
+fn respond(sentence: Str) -> u8 {
   // A request that is understood is worked just as it was understood, and gives the exit code.
   claim request.parse called
   claim after request.parse returned understood {
-    if understood is :work(stated, wanted) { work_within_memory(stated, wanted) called }
+    if understood is :work(stated, wanted) { work(stated, wanted) called }
   }
 
-  claim before work_within_memory(stated, wanted) { request.parse returned :work(stated, wanted) }
-  claim every work_within_memory returned code { result == code }
+  claim before work(stated, wanted) { request.parse returned :work(stated, wanted) }
+  claim every work returned code { result == code }
 
-  sentence = Env.args().map(argument => "{argument}").join(" ")
   asked = request.parse(sentence) catch refusal {
     io.print_error(refusal.lines.join("\n"))
     io.print_error("For an example, type counting help.")
@@ -156,6 +139,22 @@ fn main() -> u8 {
       Console.print(request.help)
       0
     }
-    :work(problem, task) => work_within_memory(problem, task)
+    :work(problem, task) => work(problem, task)
+  }
+}
+
+fn main() -> u8 {
+  claim result == too_large or any respond returned code { result == code }
+
+  sentence = Env.args().map(argument => "{argument}").join(" ")
+
+  // Left to itself, a count or a formula could take all of the machine's memory, and be killed
+  // without a word. Half is left for the student's other programs, such as the screen reader.
+  limits = tasks.Limits { memory: (runtime.read(:memory_limit) else Size.max_items()) / 2 }
+  tasks.isolated(limits, f: () => respond(sentence)) catch stop {
+    if stop.reason is not :memory { panic("the work stopped before its end") }
+    io.print_error("I had to stop, because this request needs too much memory.")
+    io.print_error("Try again with smaller numbers.")
+    too_large
   }
 }

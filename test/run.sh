@@ -24,6 +24,15 @@ expect 0 'Your answer of 21 is correct.' check 5 identical items into 3 distinct
 expect 1 'You may have treated the boxes as identical, but they are distinct.' \
   check 52 distinct items into 4 distinct boxes exactly 13 answer 2235197406895366368301560000
 
+# The largest terms, and a formula of 20,001 terms.
+stated='5 identical items into 3 distinct boxes'
+expect 0 'That is the whole formula, which is 21.' check "$stated" answer \
+  21 divided by 10000 to the power 10000 divided by 10000 factorial times 10000 choose 5000 \
+  times 5000 factorial times 5000 factorial times 100 to the power 10000 times 100 to the power 10000
+expect 0 'That is the whole formula, which is 21.' check "$stated" answer \
+  21 $(yes divided by 2 times 2 | head -n 10000)
+test "$(grep -c '^Then ' out)" -eq 20000
+
 # Identical items are tried while they take at most two million steps.
 expect 1 'You may have treated the items as identical, but they are distinct.' \
   check 2 distinct items into 666666 distinct boxes at most 1 answer 222221444445
@@ -104,3 +113,11 @@ do
     exit 1
   fi
 done
+
+# A formula is worked out within the same memory, though that comes before anything is said.
+code=0
+STET_MEMORY=16M timeout 20 "$PROGRAM" check "$stated" answer \
+  1 $(yes times 10000 to the power 10000 | head -n 2000) > out 2> errors || code=$?
+test "$code" = 3
+test ! -s out
+test "$(tail -n 1 errors)" = 'Try again with smaller numbers.'
