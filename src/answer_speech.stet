@@ -5,6 +5,11 @@ import ./speech
 const most_words_in_a_sentence = 20
 
 pub fn read_back(given: Answer) -> List<Text> {
+  claim result.is_empty() == (given.first is :number(_) and given.links.is_empty())
+  claim if result.last() is some(line) {
+    line.ends_with(", which is " + decimal_with_commas(given.value()) + ".")
+  }
+
   if not given.is_formula() { return [] }
 
   var parts: List<Text> = [in_words(given.first)]

@@ -25,6 +25,8 @@ pub fn Calculation.gives(self, outcome: Nat) -> Bool {
 }
 
 pub fn factorial(n: Size) -> Nat {
+  claim result.value() == ways.factorial(n)
+
   var product = Nat.from_u64(1)
   for done in 0..n { product = product.mul(Nat.from_u64(u64(done + 1))) }
 

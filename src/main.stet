@@ -71,6 +71,11 @@ fn work(problem: Problem, task: Task) -> u8 {
     }
   }
 
+  // A formula is read back before its verdict.
+  claim before diagnosis_speech.verdict(_, _) {
+    task is :check(given) and every line in answer_speech.read_back(given) { is_said(line) }
+  }
+
   // The search for a cause may be slow, or be stopped, so the verdict doesn't wait for it.
   claim before diagnosis.suggest(_, _, _) { has_heard_verdict(task, right) }
   claim before diagnosis.find_miscounts(_, _) { has_heard_verdict(task, right) }
