@@ -65,36 +65,10 @@ pub proof fn scaled_alike(
   require start.is_ratio(above, below)
   require scaled.is_ratio(start.above.value() * factor, start.below.value() * divisor)
   claim scaled.is_ratio(above * factor, below * divisor)
-
-  big.multiply_both_sides(
-    below,
-    scaled.above.value() * start.below.value() * divisor,
-    start.above.value() * factor * scaled.below.value(),
-  )
-  big.multiply_both_sides(
-    factor * scaled.below.value(),
-    start.above.value() * below,
-    above * start.below.value(),
-  )
-  cancel(
-    start.below.value(),
-    scaled.above.value() * below * divisor,
-    above * factor * scaled.below.value(),
-  )
 }
 
 // If one of two equal fractions is a whole number, so is the other.
 pub proof fn whole_alike(start: Fraction, above: Int, below: Int, quotient: Int) {
   require start.is_ratio(above, below)
   claim if above == quotient * below { start.above.value() % start.below.value() == 0 }
-
-  if above == quotient * below {
-    cancel(below, start.above.value(), quotient * start.below.value())
-    big.division_is_unique(start.above.value(), start.below.value(), quotient, 0)
-  }
-}
-
-proof fn cancel(factor: Int, left: Int, right: Int) {
-  require factor > 0, factor * left == factor * right
-  claim left == right
 }
