@@ -19,6 +19,7 @@ Type a command word, and then the problem. There are no dashes to type or hear.
     counting list 4 identical items into 3 distinct boxes at most 3 box 2 exactly 1
     counting check 5 identical items into 3 distinct boxes answer 243
     counting check 5 distinct items into 3 distinct boxes at least 1 answer 540
+    counting check 5 identical items into 3 distinct boxes answer 7 choose 2
     counting help
 
 - `solve` gives the answer, the method and the main step.
@@ -45,6 +46,35 @@ It goes by an estimate, so some quick work gets a warning, and a wait of a few s
 A request may use about half of the machine's memory, or half of `STET_MEMORY` if you set that to a
 size such as `4G`. If it needs more, you hear a few lines of technical report, and then "I had to
 stop, because this request needs too much memory."
+
+A problem in which one box has its own limit is sized box by box, even if it's quick to count. With
+very many boxes it gets the warning, and the search for a cause may run out of memory. This one
+does, after its verdict:
+
+    counting check 3 distinct 4000000000 distinct boxes at most 1 box 2 at most 2 answer 7
+
+## Answering with a formula
+
+After the word `answer`, you may type one term, or any number of terms joined by `times` or
+`divided by`. Those two have equal rank, and go from left to right. A term is one of these:
+
+- a number, of any size
+- `4 factorial`
+- `7 choose 2`
+- `3 to the power 5`
+
+In the last three, each number is at most 10,000. Choosing more than there are gives 0. Both
+`0 factorial` and `0 to the power 0` give 1.
+
+Just before the verdict, you hear "Your formula is 7 choose 2, which is 21." If that sentence would
+have over 20 words, you hear one term on each line, and then the value. `check` then goes on as if
+you had typed that value.
+
+Nothing is rounded, so `7 divided by 2 times 6` is 21. A formula is refused if it is unfinished, has
+any other word or shape, divides by 0, or ends in a fraction.
+
+The largest term takes about a hundredth of a second. A formula whose value has 4 million digits
+takes about 2 seconds, and one with 20 million takes over half a minute, with no warning.
 
 ## The wrong methods that `check` knows
 
@@ -82,6 +112,11 @@ say that the command finishes, or has enough memory to.
 - `check` prints "correct", "too high" or "too low" as your answer compares with the true number.
   It prints that and the true number before it looks for a cause. It exits with 1 for a wrong answer
   and with 0 for a right one, unless it stops with 3. That 3 means a lack of memory is only tested.
+- A formula that you type is given its exact value, with no rounding, and the verdict and the causes
+  go by that value. Once its terms are understood, working it out fails only if it divides by 0 or
+  isn't a whole number.
+- Before the verdict, a formula is read back in lines that end with that value. A plain number gets no
+  such lines. That they give the formula's own words is only tested.
 - A version of the problem is suggested only if its true number of ways is exactly your number.
   The items, boxes and limits after "In that version" are taken from that same version, and all its
   lines are printed. Putting them into words is only tested.
@@ -106,6 +141,9 @@ tested.
 
 - That your sentence is understood, that each box is given the limit that you stated, and that the
   problem is read back rightly.
+- That your formula's terms are understood and read back rightly, that any other shape is refused, and
+  that nothing else is said with a refusal. That the rest of what you hear is word for word what its
+  value in digits gets.
 - That the other sentences say what was computed. For thousands of small problems, a test rebuilds
   their meaning from the words alone, and compares it with trying every item in every box. That
   covers each step and its possibilities, each listed case, and each misunderstanding and its version.
