@@ -113,8 +113,8 @@ say that the command finishes, or has enough memory to.
   It prints that and the true number before it looks for a cause. It exits with 1 for a wrong answer
   and with 0 for a right one, unless it stops with 3. That 3 means a lack of memory is only tested.
 - A formula that you type is given its exact value, with no rounding, and the verdict and the causes
-  go by that value. Once its terms are understood, working it out fails only if it divides by 0 or
-  isn't a whole number.
+  go by that value. The arithmetic refuses it only if it divides by 0 or isn't a whole number. A
+  factor that is cancelled on the way is checked each time, and that this never fails is only tested.
 - Before the verdict, a formula is read back in lines that end with that value. A plain number gets no
   such lines. That they give the formula's own words is only tested.
 - A version of the problem is suggested only if its true number of ways is exactly your number.
