@@ -96,34 +96,39 @@ The total is your problem's count without any limits.
 
 ## What is proved
 
-These hold for problems of every size. They start from the problem as it was understood, and don't
-say that the command finishes, or has enough memory to.
+These hold for problems of every size, with three gaps:
 
-- The problem that is worked is the one that was understood.
-- The count is the true number of ways. src/ways.stet defines that number with no recurrence, and
-  proves that it leaves out no way and counts none twice.
+- They start from your problem and your answer as the command understood them. Understanding what you
+  typed is only tested, so listen to what is read back.
+- They are about the numbers that are worked out. Putting those into words is only tested, except for
+  the words that are quoted below.
+- They don't say that the command finishes, or has enough memory to.
+
+Counting:
+
+- `solve`, `steps` and `list` say "The answer is", with the true number of ways. src/ways.stet defines
+  that number with no recurrence, and proves that it leaves out no way and counts none twice.
 - Every step's count is the true number of ways for that step's problem. Its products and their total
   are exact, and it uses the counts that the other steps give. The main step gives the answer.
 - For distinct items in distinct boxes, where the one limit is at most 1 item in every box, the working
   has at most one step more than there are items, however many boxes there are.
-- The formula that is chosen for a problem works out to its true number of ways. That it is put into
-  the right words, after the step for that problem, is only tested.
-- `solve`, `steps` and `list` print "The answer is", with the true number.
-- `check` prints "correct", "too high" or "too low" as your answer compares with the true number.
-  It prints that and the true number before it looks for a cause. It exits with 1 for a wrong answer
-  and with 0 for a right one, unless it stops with 3. That 3 means a lack of memory is only tested.
-- A formula that you type is given its exact value, with no rounding, and the verdict and the causes
-  go by that value. The arithmetic refuses it only if it divides by 0 or isn't a whole number. A
-  factor that is cancelled on the way is checked each time, and that this never fails is only tested.
-- Before the verdict, a formula is read back in lines that end with that value. A plain number gets no
-  such lines. That they give the formula's own words is only tested.
-- A version of the problem is suggested only if its true number of ways is exactly your number.
-  The items, boxes and limits after "In that version" are taken from that same version, and all its
-  lines are printed. Putting them into words is only tested.
-- A wrong method is suggested only if it is for your kind of problem, its two numbers are truly those
-  that the list above gives for your problem, and they work out to exactly your number, with no
-  rounding. All four of its lines are printed. That they name the right method, and put its
-  calculation into the right words, is only tested.
+- A formula that `solve` gives for a step works out to that step's true number of ways.
+
+Checking your answer:
+
+- `check` rightly calls your answer "correct", "too high" or "too low". For a wrong answer, it then
+  says "The answer is", with the true number, before it looks for a cause.
+- If `check` finishes, it exits with 0 for a right answer and 1 for a wrong one. It may instead stop
+  with 3, even after its verdict. That 3 means a lack of memory is only tested.
+- Your formula is given its exact value, with no rounding, and the verdict and the causes go by that
+  value. Once understood, it is refused only if it divides by 0 or its value isn't a whole number.
+- Before the verdict, you hear "which is", with your formula's value. A plain number isn't read back
+  in this way.
+- An altered version of your problem is suggested only if its true number of ways is exactly your
+  number. That the mistake which is named really leads to that version is only tested.
+- A wrong method is suggested only if it is for your kind of problem, and gives exactly your number when
+  it is worked as the list above says. That it is given the right name is only tested.
+- No line of a suggested version or wrong method is left out.
 
 ## What is checked on every run
 
@@ -136,6 +141,9 @@ It is proved that no listing gets past these checks unless all three hold, that 
 missing from a full one, and that only a listing which has passed is handed on to be read out. If a
 check failed, the command would stop before reading any case. That the checks never fail is only
 tested.
+
+When a factor is cancelled in your formula, the command also checks that it divides exactly, and would
+stop if it didn't. That this never happens is only tested.
 
 ## What is only tested
 
