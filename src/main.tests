@@ -822,3 +822,81 @@ test "a formula gets the same verdict, causes and exit code as its value in digi
     }
   })
 }
+
+test "a box that holds exactly its minimum is not blamed on thinking that it can't" with scenarios {
+  with_tool(() => {
+    asked = "check 5 distinct items into 3 distinct boxes at least 1 answer 90"
+    expect run_command(asked) == CommandResult {
+      exit_code: 1,
+      stdout: """
+        The problem is to put 5 distinct items into 3 distinct boxes.
+        Each box holds at least 1 item.
+        Your answer of 90 is too low.
+        The answer is 150 ways.
+        None of the altered assumptions that I tried gives your number.
+        To compare your working with mine, use the command word steps.
+
+        """,
+    }
+  })
+}
+
+test "a box that holds exactly its maximum is not blamed on thinking that it can't" with scenarios {
+  with_tool(() => {
+    asked = "check 12 distinct items into 3 distinct boxes at most 4 answer 256410"
+    expect run_command(asked) == CommandResult {
+      exit_code: 1,
+      stdout: """
+        The problem is to put 12 distinct items into 3 distinct boxes.
+        Each box holds at most 4 items.
+        Your answer of 256,410 is too high.
+        The answer is 34,650 ways.
+        None of the altered assumptions that I tried gives your number.
+        To compare your working with mine, use the command word steps.
+
+        """,
+    }
+  })
+}
+
+test "a limit with both bounds is not mixed up once it has lost one" with scenarios {
+  with_tool(() => {
+    asked = "check 10 distinct items into 3 distinct boxes at least 1 at most 3 answer 12600"
+    expect run_command(asked) == CommandResult {
+      exit_code: 1,
+      stdout: """
+        The problem is to put 10 distinct items into 3 distinct boxes.
+        Each box holds from 1 to 3 items.
+        Your answer of 12,600 is too high.
+        The answer is 0 ways.
+        None of the altered assumptions that I tried gives your number.
+        To compare your working with mine, use the command word steps.
+
+        """,
+    }
+  })
+}
+
+test "mixed-up words pair with the wrong kind of item" with scenarios {
+  with_tool(() => {
+    asked = "check 5 identical items into 3 distinct boxes at least 2 answer 90"
+    expect run_command(asked) == CommandResult {
+      exit_code: 1,
+      stdout: """
+        The problem is to put 5 identical items into 3 distinct boxes.
+        Each box holds at least 2 items.
+        Your answer of 90 is too high.
+        The answer is 0 ways.
+        I found 1 possible cause.
+        You may have treated the items as distinct, but they are identical.
+        You may also have mixed up the words at least and at most.
+        In that version, you put 5 distinct items into 3 distinct boxes.
+        Each box holds at most 2 items.
+        That version has 90 ways, which is exactly your number.
+        Numbers can match by chance, so take this as a clue.
+        To hear the right method, use the command word solve.
+
+        """,
+    }
+  })
+}
