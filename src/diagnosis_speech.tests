@@ -80,33 +80,70 @@ fn mistaken(before: Meaning, phrase: Str, one_box: Int) -> Meaning? {
   after
 }
 
-// A slip that changes nothing is no part of the cause, and mustn't be named.
-fn lead_to(stated: Problem, phrases: [Text], version: Problem, one_box: Int) -> Bool {
-  var altered = model.meaning(stated)
-  for phrase in phrases {
-    next = mistaken(altered, phrase, one_box) else return false
-    if next == altered { return false }
-    altered = next
+// Each limit of a version, after the stated limit that the student took it from.
+fn limits_taken(
+  stated: Meaning,
+  phrases: [Text],
+  version: Meaning,
+  one_box: Int,
+) -> List<(Limit, Limit)> {
+  is_spread = phrases.has("applied one box's limit to every box.")
+    or version.limits.size != stated.limits.size
+
+  var taken = List<(Limit, Limit)>()
+  for box, limit in version.limits {
+    if box == one_box or not phrases.has("applied the limit to only one box.") {
+      taken.push((stated.limits[if is_spread { one_box } else { box }], limit))
+    }
   }
 
-  altered == model.meaning(version)
+  taken
 }
 
-// Some slips say what the student believed, and the version has to bear that out.
-fn is_true_of(version: Meaning, phrase: Str) -> Bool {
-  match phrase {
-    "left out the minimum, and allowed empty boxes." => version.limits.all(each => each.least == 0)
-    "assumed that no box can be empty." => version.limits.all(each => each.least > 0)
+// Each slip says what the student believed. The version has to bear that out, after both of a pair.
+fn agree_with(stated: Meaning, phrases: [Text], version: Meaning, one_box: Int) -> Bool {
+  limits = version.limits
+  taken = limits_taken(stated, phrases, version, one_box)
+  phrases.all(phrase => match phrase {
+    "left out the minimum, and allowed empty boxes." => limits.all(each => each.least == 0)
+    "left out the maximum." => limits.all(each => each.most is none)
+    "let a box hold one item fewer than its minimum." =>
+      taken.all(((given, used)) => used.least == max(given.least - 1, 0))
+    "let a box hold one item more than its maximum." =>
+      taken.all(((given, used)) => used.most == given.most.map(most => most + 1))
+    "thought that a box cannot hold exactly its minimum." =>
+      taken.all(((given, used)) => given.least == 0 or used.least > given.least)
+    "thought that a box cannot hold exactly its maximum." =>
+      taken.all(((given, used)) => used.most == given.most.map(most => most - 1))
+    "mixed up the words at least and at most." =>
+      taken.all(((given, used)) => used == mistaken_limit(given, phrase))
+    "assumed that no box can be empty." => limits.all(each => each.least > 0)
     "assumed that no box can hold more than one item." =>
-      version.limits.all(each => each.most is some(0 | 1))
+      limits.all(each => each.most is some(0 | 1))
+    "applied one box's limit to every box." => limits.all(each => each == limits[0])
+    "applied the limit to only one box." => limits.count(each => each != Limit {}) == 1
     "assumed that every box gets the same number of items." =>
-      version.limits.all(each => each == version.limits[0] and each.most == each.least)
+      limits.all(each => each == limits[0] and each.most == each.least)
+    "swapped the number of items with the number of boxes." =>
+      (version.items, limits.size) == (stated.limits.size, stated.items)
     else => match listener.words_of(phrase) {
       ["treated", "the", "items", "as", kind, ..] => version.item_kind.name == kind
       ["treated", "the", "boxes", "as", kind, ..] => version.box_kind.name == kind
-      else => true
+      else => panic("the listener doesn't know this slip")
     }
+  })
+}
+
+// A slip that changes nothing is no part of the cause, and mustn't be named.
+fn version_after(stated: Problem, phrases: [Text], one_box: Int) -> Meaning? {
+  var altered = model.meaning(stated)
+  for phrase in phrases {
+    next = try mistaken(altered, phrase, one_box)
+    if next == altered { return none }
+    altered = next
   }
+
+  if agree_with(model.meaning(stated), phrases, altered, one_box) { altered } else { none }
 }
 
 // Checks each cause from its words alone, and returns the slips that were named.
@@ -119,8 +156,10 @@ fn expect_true_causes(stated: Problem, given: Int, lines: [Text]) -> List<Text> 
     } else if line.starts_with("In that version") {
       version = listener.problem_in(lines[at..])
       expect model.all_ways(version).size == given
-      expect any box in 0..stated.boxes { lead_to(stated, phrases, version, box) }
-      expect phrases.filter(phrase => not is_true_of(model.meaning(version), phrase)) == []
+      expect any box in 0..stated.boxes {
+        version_after(stated, phrases, box) == model.meaning(version)
+      }
+
       named.append(replace(edit phrases, []))
     } else if line.starts_with("That method gives") {
       // A method is never part of a pair. wrong_method.tests checks what is said of it.
