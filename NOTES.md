@@ -24,6 +24,8 @@
 10. I hear a true verdict before any search begins.
 11. A formula gets the same verdict, causes and exit code as its value typed in digits.
 12. If my answer is a plain number, I hear nothing about formulas, even in a refusal.
+13. Each mistake that I'm told of is one that I could make on my problem, and its version agrees with
+    it.
 
 ## Other rules
 - The sentences are in English.
@@ -56,6 +58,7 @@
   methods, in README.md's order, all numbered together. Only if there is none does it suggest every
   pair of altered assumptions that fits and doesn't contradict itself. Where two lead to the same
   problem, it names the first.
+- Mixing up "at least" and "at most" is never paired with another mistake in a minimum or a maximum.
 - A wrong method is worked on the stated problem, and is never part of a pair. It needs at least 2
   items and 2 boxes, and isn't tried if my number or the right one is 0.
 - A wrong method is said in four lines: what I may have done, why it's wrong, its arithmetic, and

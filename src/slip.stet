@@ -24,10 +24,9 @@ pub table Slip       | topic: Topic {
 }
 
 // Two slips can't make one cause if they're on one topic, or if the second would undo what the
-// first says of every box.
+// first says of the boxes.
 pub table contradict(first: Slip, second: Slip) -> Bool {
-  :no_minimum                 | :reversed_limits  => true
-  :none_empty or :one_per_box | :reversed_limits  => true
+  _                           | :reversed_limits  => first.topic is :minimum | :maximum
   :none_empty or :one_per_box | :limit_on_one_box => true
   _                           | _                 => first.topic == second.topic
 }
