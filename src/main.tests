@@ -900,3 +900,52 @@ test "mixed-up words pair with the wrong kind of item" with scenarios {
     }
   })
 }
+
+test "words that are not in the problem are not said to be mixed up" with scenarios {
+  with_tool(() => {
+    asked =
+      "check 8 identical items into 4 distinct boxes box 1 exactly 0 box 2 exactly 2 answer 28"
+    expect run_command(asked) == CommandResult {
+      exit_code: 1,
+      stdout: """
+        The problem is to put 8 identical items into 4 distinct boxes.
+        Box 1 holds exactly 0 items.
+        Box 2 holds exactly 2 items.
+        Each remaining box holds any number of items, or none.
+        Your answer of 28 is too high.
+        The answer is 7 ways.
+        None of the altered assumptions that I tried gives your number.
+        To compare your working with mine, use the command word steps.
+
+        """,
+    }
+  })
+}
+
+test "at most 0 is read back as exactly 0, so a mix-up leaves it alone" with scenarios {
+  with_tool(() => {
+    asked =
+      "check 8 identical items into 4 distinct boxes box 1 at most 0 box 2 at least 2 answer 24"
+    expect run_command(asked) == CommandResult {
+      exit_code: 1,
+      stdout: """
+        The problem is to put 8 identical items into 4 distinct boxes.
+        Box 1 holds exactly 0 items.
+        Box 2 holds at least 2 items.
+        Each remaining box holds any number of items, or none.
+        Your answer of 24 is too low.
+        The answer is 28 ways.
+        I found 1 possible cause.
+        You may have mixed up the words at least and at most.
+        In that version, you put 8 identical items into 4 distinct boxes.
+        Box 1 holds exactly 0 items.
+        Box 2 holds at most 2 items.
+        Each remaining box holds any number of items, or none.
+        That version has 24 ways, which is exactly your number.
+        Numbers can match by chance, so take this as a clue.
+        To hear the right method, use the command word solve.
+
+        """,
+    }
+  })
+}
