@@ -27,6 +27,16 @@ test "every verdict is true and speakable, and each cause ends with the student'
   }
 }
 
+// Swaps the two words in what is read back.
+fn mixed_up(limit: Limit) -> Limit {
+  read_back = speech.allowance(limit)
+  listener.limit_in(listener.words_of(read_back).map(word => match word {
+    "least" => "most"
+    "most" => "least"
+    else => word
+  }))
+}
+
 // What a box's limit becomes, going by the words of a slip. It's none if they make no sense there.
 fn mistaken_limit(limit: Limit, phrase: Str) -> Limit? {
   var least: Int = limit.least, most: Int? = limit.most
@@ -39,9 +49,7 @@ fn mistaken_limit(limit: Limit, phrase: Str) -> Limit? {
     "thought that a box cannot hold exactly its maximum." => most = most.map(size => size - 1)
     "assumed that no box can be empty." => least = max(least, 1)
     "assumed that no box can hold more than one item." => most = min(most else 1, 1)
-    "mixed up the words at least and at most." => if (least > 0) == (most is none) {
-      (least, most) = (most else 0, if least > 0 { least } else { none })
-    }
+    "mixed up the words at least and at most." => return mixed_up(limit)
     else => panic("the listener doesn't know this slip")
   }
 
