@@ -58,7 +58,9 @@
   methods, in README.md's order, all numbered together. Only if there is none does it suggest every
   pair of altered assumptions that fits and doesn't contradict itself. Where two lead to the same
   problem, it names the first.
-- Mixing up "at least" and "at most" is never paired with another mistake in a minimum or a maximum.
+- Mixing up "at least" and "at most" changes only a limit that is read back with those words, and
+  `at most 0` is read back as "exactly 0". It's never paired with another mistake in a minimum or a
+  maximum.
 - A wrong method is worked on the stated problem, and is never part of a pair. It needs at least 2
   items and 2 boxes, and isn't tried if my number or the right one is 0.
 - A wrong method is said in four lines: what I may have done, why it's wrong, its arithmetic, and

@@ -94,7 +94,7 @@ fn Slip.apply_to_limit(self, limit: Limit) -> Limit? {
     (:none_empty, most) => between(max(least, 1), most)
     (:one_per_box, _) => between(least, limit.most_of(1))
     (:reversed_limits, none) if least > 0 => Limit { most: least }
-    (:reversed_limits, some(most)) if least == 0 => Limit { least: most }
+    (:reversed_limits, some(most)) if least == 0 and most > 0 => Limit { least: most }
     else => limit
   }
 }
