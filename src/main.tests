@@ -949,3 +949,28 @@ test "at most 0 is read back as exactly 0, so a mix-up leaves it alone" with sce
     }
   })
 }
+
+test "boxes that were taken as distinct can have the limit on just one of them" with scenarios {
+  with_tool(() => {
+    asked = "check 6 distinct items into 3 identical boxes at least 1 answer 665"
+    expect run_command(asked) == CommandResult {
+      exit_code: 1,
+      stdout: """
+        The problem is to put 6 distinct items into 3 identical boxes.
+        Each box holds at least 1 item.
+        Your answer of 665 is too high.
+        The answer is 90 ways.
+        I found 1 possible cause.
+        You may have treated the boxes as distinct, but they are identical.
+        You may also have applied the limit to only one box.
+        In that version, you put 6 distinct items into 3 distinct boxes.
+        Box 1 holds at least 1 item.
+        Each remaining box holds any number of items, or none.
+        That version has 665 ways, which is exactly your number.
+        Numbers can match by chance, so take this as a clue.
+        To hear the right method, use the command word solve.
+
+        """,
+    }
+  })
+}
