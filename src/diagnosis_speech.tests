@@ -131,7 +131,7 @@ fn agree_with(stated: Meaning, phrases: [Text], version: Meaning, one_box: Int) 
     "applied one box's limit to every box." => limits.all(each => each == limits[0])
     "applied the limit to only one box." => limits.count(each => each != Limit {}) == 1
     "assumed that every box gets the same number of items." =>
-      limits.all(each => each == limits[0] and each.most == each.least)
+      limits.all(each => each.most == each.least and each.least * limits.size == version.items)
     "swapped the number of items with the number of boxes." =>
       (version.items, limits.size) == (stated.limits.size, stated.items)
     else => match listener.words_of(phrase) {
@@ -181,7 +181,9 @@ fn expect_true_causes(stated: Problem, given: Int, lines: [Text]) -> List<Text> 
 
 // With no boxes, no limit is heard for a slip to alter.
 fn requests() -> List<Problem> {
-  model.small_requests(4, 3).filter(each => each.boxes > 0) + model.requests_with_own_limits()
+  model.small_requests(4, 3).filter(each => each.boxes > 0)
+    + model.requests_with_own_limits()
+    + model.requests_with_one_special_box()
 }
 
 test "the version that is heard has the student's number, and follows from the slips that are heard" {
@@ -209,13 +211,15 @@ test "the version that is heard has the student's number, and follows from the s
   expect named.size == slip.Slip.all.size + 2
 }
 
-// Whether a student could make this slip, going by the problem that was read back.
-fn could_make(stated: Problem, mistake: slip.Slip) -> Bool {
+// Whether a student could make this slip, having so far taken the stated problem to mean `before`.
+fn could_make(stated: Problem, before: Meaning, mistake: slip.Slip) -> Bool {
+  boxes = before.limits.size
+  are_alike = before.limits.all(each => each == before.limits[0])
   match mistake {
-    :box_kind | :swapped_numbers => stated.special.is_empty()
-    :limit_on_one_box => stated.special.is_empty() and stated.box_kind == :distinct
+    :box_kind | :swapped_numbers => are_alike
+    :limit_on_one_box => are_alike and before.box_kind == :distinct
     :limit_on_every_box => stated.special.size == 1
-    :equal_shares => stated.boxes > 1 and stated.items % stated.boxes == 0
+    :equal_shares => boxes > 1 and before.items % boxes == 0
     else => true
   }
 }
@@ -224,7 +228,7 @@ test "a student who makes one slip hears the version that they solved, with one 
   for small in requests() {
     solution = solver.solve(small)
     one_box = small.special.first()?.box else 0
-    for mistake in slip.Slip.all.filter(each => could_make(small, each)) {
+    for mistake in slip.Slip.all.filter(each => could_make(small, model.meaning(small), each)) {
       solved = mistaken(model.meaning(small), "{mistake.phrase(small)}.", one_box) else continue
       answer = Nat.from_u64(u64(model.count_of(solved)))
       if answer == solution.count { continue }
@@ -232,6 +236,51 @@ test "a student who makes one slip hears the version that they solved, with one 
       found = diagnosis.find_causes(solution, answer).suggestions
       expect found.count(each => model.meaning(each.altered.problem) == solved) == 1
       expect found.all(each => each.slips.size == 1)
+    }
+  }
+}
+
+// The pairs that NOTES.md rules out, in one of their two orders.
+fn rules_out(one: slip.Slip, other: slip.Slip) -> Bool {
+  one.topic == other.topic
+    or (one == :reversed_limits and other.topic is :minimum | :maximum)
+    or (one == :limit_on_one_box and other is :none_empty | :one_per_box)
+}
+
+// What a student could solve by making two slips, whichever of them comes first.
+fn versions_after_pairs(stated: Problem) -> Set<Meaning> {
+  var versions = Set<Meaning>()
+  for first in slip.Slip.all.filter(each => could_make(stated, model.meaning(stated), each)) {
+    for second in slip.Slip.all {
+      if rules_out(first, second) or rules_out(second, first) { continue }
+
+      pair = [first, second]
+      one_box = if pair.has(:limit_on_one_box) { 0 } else { stated.special.first()?.box else 0 }
+      phrases = pair.map(each => "{each.phrase(stated)}.")
+      halfway = version_after(stated, phrases[..1], one_box) else continue
+      if could_make(stated, halfway, second)
+          and version_after(stated, phrases, one_box) is some(version) {
+        versions.add(version)
+      }
+    }
+  }
+
+  versions
+}
+
+test "a student who makes two slips hears the version that they solved, unless one cause fits" {
+  set_time_limit(120s)
+  for small in requests() {
+    solution = solver.solve(small)
+    for solved in versions_after_pairs(small) {
+      answer = Nat.from_u64(u64(model.count_of(solved)))
+      if answer == solution.count { continue }
+
+      found = diagnosis.find_causes(solution, answer)
+      if found.count() > found.suggestions.count(each => each.slips.size == 2) { continue }
+
+      heard_versions = found.suggestions.map(each => model.meaning(each.altered.problem))
+      expect heard_versions.has(solved)
     }
   }
 }

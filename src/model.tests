@@ -86,6 +86,19 @@ pub fn requests_with_own_limits() -> List<Problem> {
   problems
 }
 
+// Each small limit on the second of three boxes, beside each other one on the rest.
+pub fn requests_with_one_special_box() -> List<Problem> {
+  var problems = List<Problem>()
+  for usual in small_limits() {
+    for limit in small_limits().filter(each => each != usual) {
+      special = [SpecialBox { box: 1, limit }]
+      problems.push(Problem { ..plain(4, :distinct, 3, :distinct), usual, special })
+    }
+  }
+
+  problems
+}
+
 // The items in each box.
 pub type Picture = List<List<Int>>
 
