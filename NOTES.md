@@ -61,6 +61,10 @@
 - Mixing up "at least" and "at most" changes only a limit that is read back with those words, and
   `at most 0` is read back as "exactly 0". It's never paired with another mistake in a minimum or a
   maximum.
+- Applying the limit to only one box is never paired with assuming that no box is empty, or that no box
+  holds more than one item. Its pair with treating the boxes as distinct comes after all other pairs.
+- A misread limit is named before applying one box's limit to every box. If the general limit can't be
+  misread in that way, the two are named the other way round, after the other pairs.
 - A wrong method is worked on the stated problem, and is never part of a pair. It needs at least 2
   items and 2 boxes, and isn't tried if my number or the right one is 0.
 - A wrong method is said in four lines: what I may have done, why it's wrong, its arithmetic, and

@@ -62,14 +62,20 @@ pub fn find_miscounts(solution: Solution, answer: Nat) -> List<Miscount> {
 // Every altered problem that `find_causes` may count. A wrong method's side problem is one of
 // these, or else is no larger than the stated problem.
 pub fn all_guesses(stated: Problem) -> List<Problem> {
-  (single_slips() + slip_pairs())
-    .filter_map(slips => slip.apply_all(stated, slips))
-    .filter(guess => is_affordable(stated, guess))
+  var guesses =
+    (single_slips() + pairs_in_order()).filter_map(slips => slip.apply_all(stated, slips))
+  for slips in slip.backward_pairs {
+    if slip.apply_all(stated, slips) is some(guess) { guesses.push_unique(guess) }
+  }
+
+  guesses.filter(guess => is_affordable(stated, guess))
 }
 
 fn single_slips() -> List<List<Slip>> { Slip.all.map(only => List.filled(1, only)) }
 
-fn slip_pairs() -> List<List<Slip>> {
+fn slip_pairs() -> List<List<Slip>> { pairs_in_order() + slip.backward_pairs }
+
+fn pairs_in_order() -> List<List<Slip>> {
   var pairs = List<List<Slip>>()
   for index, first in Slip.all {
     for second in Slip.all[index + 1..] {

@@ -160,3 +160,24 @@ test "a wrong method counts nothing large that the warning doesn't know of" {
     }
   }
 }
+
+test "distinct boxes with the limit on one of them come after the other pairs that fit" {
+  var times_with_others = 0
+  for small in model.small_requests(6, 3).filter(each => each.box_kind == :identical) {
+    guess = slip.apply_all(small, [:box_kind, :limit_on_one_box]) else continue
+    pairs = suggestions(small, model.all_ways(guess).size).filter(each => each.slips.size == 2)
+    if pairs.size > 1 {
+      expect pairs[pairs.size - 1].slips == [:box_kind, :limit_on_one_box]
+      times_with_others += 1
+    }
+  }
+
+  expect times_with_others > 0
+}
+
+test "one box's limit can be spread and then tightened, where the general limit is exact" {
+  // With from 2 to 5 items in each box, there are 12 ways.
+  stated = plain(10, :identical, 3, :distinct)
+    .with_limits(problem.Limit { least: 2, most: 2 }, [special_box(0, 2, 6)])
+  expect suggests(stated, 12, [:limit_on_every_box, :lower_maximum])
+}

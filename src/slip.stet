@@ -23,6 +23,16 @@ pub table Slip       | topic: Topic {
   box_kind           | :boxes
 }
 
+// These pairs go against that order, since the first slip may be what makes the second possible.
+// Where the general limit can't be made any tighter, one box's own limit may still be.
+pub const backward_pairs: List<List<Slip>> = [
+  [:limit_on_every_box, :higher_minimum],
+  [:limit_on_every_box, :lower_maximum],
+  [:limit_on_every_box, :none_empty],
+  [:limit_on_every_box, :one_per_box],
+  [:box_kind, :limit_on_one_box],
+]
+
 // Two slips can't make one cause if they're on one topic, or if the second would undo what the
 // first says of the boxes.
 pub table contradict(first: Slip, second: Slip) -> Bool {
