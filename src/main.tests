@@ -974,3 +974,50 @@ test "boxes that were taken as distinct can have the limit on just one of them" 
     }
   })
 }
+
+test "a version is read out once, however its limits could be worded" with scenarios {
+  with_tool(() => {
+    asked = "check 5 identical items into 2 distinct boxes exactly 3 box 2 at least 0 answer 4"
+    expect run_command(asked) == CommandResult {
+      exit_code: 1,
+      stdout: """
+        The problem is to put 5 identical items into 2 distinct boxes.
+        Box 2 holds at most 3 items.
+        Each remaining box holds exactly 3 items.
+        Your answer of 4 is too high.
+        The answer is 1 way.
+        I found 3 possible causes.
+        Cause 1.
+        You may have left out the minimum, and allowed empty boxes.
+        You may also have let a box hold one item more than its maximum.
+        In that version, you put 5 identical items into 2 distinct boxes.
+        Each box holds at most 4 items.
+        That version has 4 ways, which is exactly your number.
+        Cause 2.
+        You may have left out the minimum, and allowed empty boxes.
+        You may also have applied the limit to only one box.
+        In that version, you put 5 identical items into 2 distinct boxes.
+        Box 1 holds at most 3 items.
+        Each remaining box holds any number of items, or none.
+        That version has 4 ways, which is exactly your number.
+        Cause 3.
+        You may have left out the maximum.
+        You may also have let a box hold one item fewer than its minimum.
+        In that version, you put 5 identical items into 2 distinct boxes.
+        Box 2 holds any number of items.
+        Each remaining box holds at least 2 items.
+        That version has 4 ways, which is exactly your number.
+        Numbers can match by chance, so take this as a clue.
+        To hear the right method, use the command word solve.
+
+        """,
+    }
+  })
+}
+
+test "a version with no boxes is read out once" with scenarios {
+  with_tool(() => {
+    asked = "check 0 identical items into 2 distinct boxes box 1 exactly 0 answer 0"
+    expect run_command(asked).stdout.count("you put 2 identical items into 0 distinct boxes") == 1
+  })
+}
