@@ -14,6 +14,14 @@ pub data Causes { suggestions: List<Suggestion>, miscounts: List<Miscount> }
 
 pub fn Causes.count(self) -> Int { @suggestions.size + @miscounts.size }
 
+spec fn has_no_version_twice(found: [Suggestion]) -> Bool {
+  every i in 0..found.size {
+    every j in 0..i {
+      not ways.are_same_problem(found[j].altered.problem, found[i].altered.problem)
+    }
+  }
+}
+
 pub fn find_causes(solution: Solution, answer: Nat) -> Causes {
   claim every suggestion in result.suggestions {
     suggestion.altered.count.value() == answer.value()
@@ -27,6 +35,8 @@ pub fn find_causes(solution: Solution, answer: Nat) -> Causes {
   claim every suggestion in result.suggestions {
     slip.apply_all(solution.problem, suggestion.slips) == suggestion.altered.problem
   }
+
+  claim has_no_version_twice(result.suggestions)
 
   claim every miscount in result.miscounts {
     miscount.problem == solution.problem and miscount.outcome == answer
@@ -91,6 +101,8 @@ fn suggest(stated: Problem, candidates: [List<Slip>], answer: Nat) -> List<Sugge
   claim every suggestion in result {
     slip.apply_all(stated, suggestion.slips) == suggestion.altered.problem
   }
+
+  claim has_no_version_twice(result)
 
   var found = List<Suggestion>()
   for slips in candidates {

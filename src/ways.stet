@@ -26,6 +26,12 @@ pub spec fn limit_among(usual: Limit, special: [SpecialBox], box: Int) -> Limit 
   special[at].limit
 }
 
+// It makes no difference which limit is the usual one, or whether any box has it.
+pub spec fn are_same_problem(a: Problem, b: Problem) -> Bool {
+  (a.items, a.item_kind, a.boxes, a.box_kind) == (b.items, b.item_kind, b.boxes, b.box_kind)
+    and every box in 0..a.boxes { box_limit(a, box) == box_limit(b, box) }
+}
+
 pub spec fn is_within(limit: Limit, size: Int) -> Bool {
   size >= limit.least and if limit.most is some(most) { size <= most } else { true }
 }
