@@ -26,6 +26,8 @@
 12. If my answer is a plain number, I hear nothing about formulas, even in a refusal.
 13. Each mistake that I'm told of is one that I could make on my problem, and its version agrees with
     it.
+14. If no single cause fits, I hear every allowed pair that does, unless it's too large to try. I hear
+    no version twice.
 
 ## Other rules
 - The sentences are in English.

@@ -108,7 +108,7 @@ fn suggest(stated: Problem, candidates: [List<Slip>], answer: Nat) -> List<Sugge
   for slips in candidates {
     guess = slip.apply_all(stated, slips) else continue
     if not is_affordable(stated, guess) { continue }
-    if found.any(earlier => earlier.altered.problem == guess) { continue }
+    if found.any(earlier => earlier.altered.problem.is_same_as(guess)) { continue }
 
     altered = solver.solve_up_to(guess, answer) else continue
     if altered.count.compare(answer) == 0 { found.push(Suggestion { slips, altered }) }

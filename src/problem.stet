@@ -30,7 +30,29 @@ pub fn Limit.allows(self, size: Int) -> Bool { @least <= size <= (@most else siz
 pub fn Limit.most_of(self, items: Count) -> Count { min(@most else items, items) }
 
 pub fn Problem.limit_of(self, box: Int) -> Limit {
+  claim result == ways.box_limit(self, box)
+
   @special.first_where(entry => entry.box == box)?.limit else @usual
+}
+
+// Unlike `==`, this goes by each box's limit, and not by which limit is the usual one.
+pub fn Problem.is_same_as(self, other: Problem) -> Bool {
+  claim if ways.are_same_problem(self, other) { result }
+
+  if @without_limits() != other.without_limits() { return false }
+
+  // There may be billions of boxes, but a limit can only change at a special box or just after one.
+  for entry in @special + other.special {
+    if @differs_at(other, entry.box) or @differs_at(other, entry.box + 1) { return false }
+  }
+
+  not @differs_at(other, 0)
+}
+
+fn Problem.differs_at(self, other: Problem, box: Size) -> Bool {
+  claim if ways.are_same_problem(self, other) { not result }
+
+  box < @boxes and @limit_of(box) != other.limit_of(box)
 }
 
 // Replaces the limits, and keeps a box special only if its limit really sets it apart.

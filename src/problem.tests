@@ -21,3 +21,25 @@ test "a box is special only if its limit sets it apart" {
   uneven = free.with_limits(Limit {}, [special_box(1, most: 3)])
   expect uneven.limit_of(0) == Limit {} and uneven.limit_of(1) == Limit { most: 3 }
 }
+
+test "two problems are the same exactly when they mean the same, however they are worded" {
+  limits = [Limit {}, Limit { least: 1 }]
+  var wordings = List<Problem>()
+  for boxes in 0..=3 {
+    var worded = limits.map(usual => Problem { ..plain(2, :distinct, boxes, :distinct), usual })
+    for box in 0..boxes {
+      worded += worded.flat_map(earlier => limits.map(limit => {
+        Problem { ..earlier, special: earlier.special + [SpecialBox { box, limit }] }
+      }))
+    }
+
+    wordings += worded
+  }
+
+  wordings += model.small_problems(1, 1)
+  for first in wordings {
+    for second in wordings {
+      expect first.is_same_as(second) == (model.meaning(first) == model.meaning(second))
+    }
+  }
+}
