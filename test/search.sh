@@ -24,4 +24,30 @@ expect '1000000 identical items into 2 distinct boxes answer 1000000' \
 expect '1000000 identical items into 2 distinct boxes exactly 500000 answer 2' \
   'You may have multiplied by the orders of the boxes.'
 
+# In each of these, the limits leave a short working, and loosening them leaves a vast one. The answer
+# is too large to stop a count early.
+expect_with_tight_limits() {
+  share=$(($1 / $3))
+  for box_kind in identical distinct; do
+    for limit in "at least $share" "exactly $share" "at least $share at most $(($1 - 1))"; do
+      expect "$1 $2 items into $3 $box_kind boxes $limit answer 9999 choose 4999" 'The answer is'
+    done
+  done
+}
+
+expect_with_tight_limits 5000 identical 5000
+expect_with_tight_limits 5000 distinct 5000
+expect_with_tight_limits 1000000 identical 1000000
+expect_with_tight_limits 4000000000 identical 2
+
+# A cause is still found in a version that has many items, but takes only a second or two.
+expect '1000000 identical items into 2 distinct boxes answer 999999' \
+  'You may have assumed that no box can be empty.'
+expect '1400 identical items into 1400 distinct boxes at least 1 answer 2799 choose 1399' \
+  'You may have left out the minimum, and allowed empty boxes.'
+expect '5000 identical items into 5000 distinct boxes at least 1 answer 5000 factorial' \
+  'You may have treated the items as distinct, but they are identical.'
+expect '10000 identical items into 10 distinct boxes answer 10 to the power 10000' \
+  'You may have treated the items as distinct, but they are identical.'
+
 test "$failures" = 0
