@@ -1,5 +1,6 @@
 // Looks for altered assumptions and wrong methods that reproduce a student's wrong answer.
 import big { Nat }
+import ./budget { Budget }
 import ./problem { Problem }
 import ./recurrence
 import ./slip { Slip }
@@ -43,13 +44,13 @@ pub fn find_causes(solution: Solution, answer: Nat) -> Causes {
   }
 
   singles = Causes {
-    suggestions: suggest(solution.problem, single_slips(), answer),
+    suggestions: suggest(solution, single_slips(), answer),
     miscounts: find_miscounts(solution, answer),
   }
 
   // The more slips are combined, the likelier a match is to be chance. So pairs are a last resort.
   if singles.count() > 0 { return singles }
-  Causes { suggestions: suggest(solution.problem, slip_pairs(), answer), miscounts: [] }
+  Causes { suggestions: suggest(solution, slip_pairs(), answer), miscounts: [] }
 }
 
 pub fn find_miscounts(solution: Solution, answer: Nat) -> List<Miscount> {
@@ -96,30 +97,50 @@ fn pairs_in_order() -> List<List<Slip>> {
   pairs
 }
 
-fn suggest(stated: Problem, candidates: [List<Slip>], answer: Nat) -> List<Suggestion> {
+fn suggest(solution: Solution, candidates: [List<Slip>], answer: Nat) -> List<Suggestion> {
   claim every suggestion in result { suggestion.altered.count.value() == answer.value() }
   claim every suggestion in result {
-    slip.apply_all(stated, suggestion.slips) == suggestion.altered.problem
+    slip.apply_all(solution.problem, suggestion.slips) == suggestion.altered.problem
   }
 
   claim has_no_version_twice(result)
 
-  var found = List<Suggestion>()
+  stated = solution.problem
+  var found = List<Suggestion>(), tried = List<Problem>()
   for slips in candidates {
     guess = slip.apply_all(stated, slips) else continue
     if not is_affordable(stated, guess) { continue }
-    if found.any(earlier => earlier.altered.problem.is_same_as(guess)) { continue }
+    if tried.any(earlier => earlier.is_same_as(guess)) { continue }
 
-    altered = solver.solve_up_to(guess, answer) else continue
+    tried.push(guess)
+    altered = solver.solve_up_to(guess, answer, budget_for(solution, guess)) else continue
     if altered.count.compare(answer) == 0 { found.push(Suggestion { slips, altered }) }
   }
 
   found
 }
 
+// An altered problem within both of these is always counted.
+const many_items = 1_000
+const many_steps = 2_000_000
+
 // Three keys in four billion hash buckets are counted at once. With identical keys, or with the two
 // numbers swapped, the count would run out of memory before any cause was spoken.
 fn is_affordable(stated: Problem, guess: Problem) -> Bool {
-  guess.items <= max(stated.items, 1_000)
-    and recurrence.estimated_steps(guess) <= max(recurrence.estimated_steps(stated), 2_000_000)
+  guess.items <= max(stated.items, many_items)
+    and recurrence.estimated_steps(guess) <= max(recurrence.estimated_steps(stated), many_steps)
+}
+
+// About what `many_steps` simple steps take, which is a second or two.
+const much_work = 250_000_000
+
+// Estimates can't tell that 5,000 items in 5,000 boxes take 2 steps with a minimum, or that one
+// step may take a minute. So a guess with many items is held to the work that the stated problem
+// took.
+fn budget_for(solution: Solution, guess: Problem) -> Budget {
+  if guess.items <= many_items { return Budget {} }
+
+  // One that seems to have too many steps gets a brief try, since its limits may leave only a few.
+  least = if recurrence.estimated_steps(guess) <= many_steps { much_work } else { much_work / 10 }
+  Budget { limit: max(2 * solution.work, least) }
 }

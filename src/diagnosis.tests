@@ -45,7 +45,7 @@ test "two slips are suggested only if no single one will do" {
 
 test "a wrong method is a single cause, and replaces pairs" {
   stated = plain(4, :identical, 2, :distinct, 2, 2)
-  expect not suggest(stated, slip_pairs(), Nat.from_u64(2)).is_empty()
+  expect not suggest(solver.solve(stated), slip_pairs(), Nat.from_u64(2)).is_empty()
 
   found = causes_of(stated, 2)
   expect found.suggestions.is_empty()
@@ -180,4 +180,9 @@ test "one box's limit can be spread and then tightened, where the general limit 
   stated = plain(10, :identical, 3, :distinct)
     .with_limits(problem.Limit { least: 2, most: 2 }, [special_box(0, 2, 6)])
   expect suggests(stated, 12, [:limit_on_every_box, :lower_maximum])
+}
+
+test "a guess of up to 1,000 items is never given up on" (guess: Problem, items: FewItems) {
+  quickest = solver.solve(plain(0, :distinct, 1, :distinct))
+  expect budget_for(quickest, Problem { ..guess, items }).limit is none
 }

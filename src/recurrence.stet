@@ -80,6 +80,24 @@ pub fn estimated_steps(problem: Problem) -> i128 {
   }
 }
 
+// Roughly what `branches` takes from a Budget. It has to be known beforehand, since the choices of
+// half a million items take a minute in just one step.
+pub fn work_to_split(problem: Problem) -> i128 {
+  rule = rule_for(problem)
+  sizes = (problem.special.last()?.limit else problem.usual).most_of(problem.items) + 1
+  possibilities = match rule {
+    :choose_size | :choose_contents | :companions => sizes
+    :boxes_used => min(problem.boxes, problem.items)
+    else => 2
+  }
+
+  // Each number of choices is written about four times on its way into a branch.
+  words = if rule is :choose_contents | :companions { min(problem.items / 64, sizes) } else { 0 }
+  i128(possibilities) * (words_in_a_branch + 4 * words)
+}
+
+const words_in_a_branch = 16
+
 // The count that a recurrence starts from. A rule with branches adds theirs to this.
 pub table starting_count(rule: Rule) -> u64 {
   :no_items or :one_box => 1

@@ -1,5 +1,6 @@
 // Counts the ways for a problem, by first counting each smaller problem that it depends on.
 import big { Nat }
+import ./budget { Budget, words_in }
 import ./problem { Problem }
 import ./recurrence { Branch, Rule, is_later_seating, is_seating }
 import ./ways { number_of_ways }
@@ -24,6 +25,7 @@ pub type Solution {
   pub readonly count: Nat,
   // Every problem that was counted, each after those that it depends on.
   pub readonly counts: Map<Problem, Nat>,
+  pub readonly work: i128,  // What the count took from its budget.
 }
   claim @count.value() == number_of_ways(@problem)
   claim @counts.get(@problem) == @count, are_true(@counts)
@@ -53,12 +55,15 @@ fn work_step(problem: Problem, take branches: List<Branch>, counts: Map<Problem,
 }
 
 // Returns none as soon as the count is known to be above the ceiling. No problem has fewer ways
-// than one that it depends on, so that is often long before the end.
-pub fn solve_up_to(problem: Problem, ceiling: Nat?) -> Solution? {
+// than one that it depends on, so that is often long before the end. It also returns none if the
+// budget runs out.
+pub fn solve_up_to(problem: Problem, ceiling: Nat?, allowed: Budget = Budget {}) -> Solution? {
   claim if result is some(solution) { solution.problem == problem }
   claim if result is some(solution) and is_seating(problem) {
     solution.counts.size <= problem.items + 1
   }
+
+  var budget = allowed
 
   // This keeps its own stack, since a chain of smaller problems can be a million long.
   var counts = Map<Problem, Nat>(), waiting: List<Problem> = [problem]
@@ -70,11 +75,14 @@ pub fn solve_up_to(problem: Problem, ceiling: Nat?) -> Solution? {
     }
 
     if counts.has(next) { continue }
+    if not budget.spend(recurrence.work_to_split(next)) { return none }
 
     branches = recurrence.branches(next)
     unknown = branches.map(branch => branch.rest).filter(rest => not counts.has(rest))
     if unknown.is_empty() {
+      numbers = branches.size + 1
       count = work_step(next, branches, counts).count
+      if not budget.spend(i128(numbers) * words_in(count)) { return none }
       if ceiling is some(highest) and count.compare(highest) > 0 { return none }
       counts[next] = count
     } else {
@@ -85,7 +93,7 @@ pub fn solve_up_to(problem: Problem, ceiling: Nat?) -> Solution? {
 
   proof if is_seating(problem) { one_step_per_item(problem, counts.keys()) }
   count = counts.get(problem) else panic("the problem itself is counted last")
-  Solution { problem, count, counts }
+  Solution { problem, count, counts, work: budget.spent }
 }
 
 proof fn one_step_per_item(problem: Problem, steps: [Problem]) {
