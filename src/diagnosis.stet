@@ -63,8 +63,11 @@ pub fn find_miscounts(solution: Solution, answer: Nat) -> List<Miscount> {
   stated = solution.problem
   var found = List<Miscount>()
   for method in wrong_method.methods_for(stated) {
-    if method.side_problem(stated) is some(side) and not is_affordable(stated, side) { continue }
-    if method.reproduce(solution, answer) is some(miscount) { found.push(miscount) }
+    counted = method.side_problem(stated) else stated
+    if not is_affordable(stated, counted) { continue }
+
+    budget = budget_for(solution, counted)
+    if method.reproduce(solution, answer, budget) is some(miscount) { found.push(miscount) }
   }
 
   found

@@ -1,6 +1,7 @@
 // The textbook's closed form for a problem, where there is a short one.
 import big { Nat }
 import ./arithmetic
+import ./budget { Budget }
 import ./problem { Problem }
 import ./recurrence
 import ./ways { factorial, number_of_ways }
@@ -42,8 +43,11 @@ pub fn formula_for(problem: Problem) -> Formula? {
 
 // Follows the recurrence only as far as a power, or stars and bars, so it needs little memory. It
 // remembers no steps, and is only quick for distinct boxes of which at most one has a limit.
-pub fn count_by_formula(problem: Problem) -> Nat {
-  claim result.value() == number_of_ways(problem)
+// Returns none if the budget runs out.
+pub fn count_by_formula(problem: Problem, edit budget: Budget) -> Nat? {
+  claim if result is some(count) { count.value() == number_of_ways(problem) }
+
+  if not budget.spend(work_for_one_step(problem)) { return none }
 
   match formula_for(problem) {
     some(:power(base, exponent)) => arithmetic.power(base, exponent)
@@ -55,10 +59,18 @@ pub fn count_by_formula(problem: Problem) -> Nat {
       for done, branch in branches {
         invariant count.value() == start + recurrence.total_ways(branches[..done])
 
-        count = count.add(branch.choices.mul(count_by_formula(branch.rest)))
+        count = count.add(branch.choices.mul(try count_by_formula(branch.rest, edit budget)))
       }
 
       count
     }
+  }
+}
+
+fn work_for_one_step(problem: Problem) -> i128 {
+  match formula_for(problem) {
+    some(:power(base, exponent)) => arithmetic.work_for_power(base, exponent)
+    some(:stars_and_bars(places, bars)) => arithmetic.work_to_choose(places, bars)
+    else => recurrence.work_to_split(problem)
   }
 }

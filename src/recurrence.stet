@@ -1,7 +1,7 @@
 // Chooses the recurrence for a problem, and splits the problem into smaller ones by it. The count
 // and the explanation both come from this one split, so they can't drift apart.
 import big { Nat }
-import ./arithmetic { next_binomial }
+import ./arithmetic { most_words_in_choice, next_binomial }
 import ./problem { Count, Limit, Problem, SpecialBox }
 import ./ways { Span, boxes_of, number_of_ways, span_of, spans }
 
@@ -92,7 +92,8 @@ pub fn work_to_split(problem: Problem) -> i128 {
   }
 
   // Each number of choices is written about four times on its way into a branch.
-  words = if rule is :choose_contents | :companions { min(problem.items / 64, sizes) } else { 0 }
+  has_choices = rule is :choose_contents | :companions
+  words = if has_choices { most_words_in_choice(problem.items, sizes) } else { 0 }
   i128(possibilities) * (words_in_a_branch + 4 * words)
 }
 

@@ -1,6 +1,7 @@
 // The classic ways to miscount a problem that was read rightly.
 import big { Nat }
 import ./arithmetic { Calculation, factorial_up_to }
+import ./budget { Budget }
 import ./formula { count_by_formula }
 import ./problem { Count, Limit, Problem, SpecialBox }
 import ./solver { Solution }
@@ -109,41 +110,43 @@ pub fn WrongMethod.side_problem(self, stated: Problem) -> Problem? {
   }
 }
 
-// Returns none unless the method gives exactly this answer.
-pub fn WrongMethod.reproduce(self, solution: Solution, answer: Nat) -> Miscount? {
+// Returns none unless the method gives exactly this answer, and its counts are within the budget.
+pub fn WrongMethod.reproduce(self, solution: Solution, answer: Nat, budget: Budget) -> Miscount? {
   proved require @applies_to(solution.problem)
   claim if result is some(miscount) {
     miscount.problem == solution.problem and miscount.outcome == answer
   }
 
-  calculation = try @work_toward(solution, answer)
+  calculation = try @work_toward(solution, answer, budget)
   if not calculation.gives(answer) { return none }
   Miscount { method: self, problem: solution.problem, calculation, outcome: answer }
 }
 
 // Gives up as soon as one of the method's numbers is too large to lead to the answer.
-fn WrongMethod.work_toward(self, solution: Solution, answer: Nat) -> Calculation? {
+fn WrongMethod.work_toward(self, solution: Solution, answer: Nat, allowed: Budget) -> Calculation? {
   proved require @applies_to(solution.problem)
   claim if result is some(calculation) { is_working(self, solution.problem, calculation) }
 
+  var budget = allowed
   stated = solution.problem
   spare = stated.items - Int(stated.needed())
   match self {
     :minimums_first => {
       // Choose the items for all the minimums together, and then share those out.
-      sharings = try @side_count(stated, answer)
+      sharings = try @side_count(stated, answer, budget)
       fillings = arithmetic.choose(stated.items, stated.items - spare).mul(sharings)
-      :times(fillings, count_by_formula(Problem { ..stated.without_limits(), items: spare }))
+      rest = Problem { ..stated.without_limits(), items: spare }
+      :times(fillings, try count_by_formula(rest, edit budget))
     }
     :nothing_added_back => {
-      total = count_by_formula(stated.without_limits())
-      :minus(total, count_breaks_box_by_box(stated, total))
+      total = try count_by_formula(stated.without_limits(), edit budget)
+      :minus(total, try count_breaks_box_by_box(stated, total, edit budget))
     }
     :breaking_ways => {
       total = match stated.box_kind {
-        :distinct => count_by_formula(stated.without_limits())
-        :identical if could_be_breaking_ways(stated, answer) =>
-          try @side_count(stated, answer.add(solution.count))
+        :distinct => try count_by_formula(stated.without_limits(), edit budget)
+        :identical if could_be_breaking_ways(stated, answer, budget) =>
+          try @side_count(stated, answer.add(solution.count), budget)
         :identical => return none
       }
 
@@ -152,40 +155,43 @@ fn WrongMethod.work_toward(self, solution: Solution, answer: Nat) -> Calculation
     :bar_for_each_box => :choose(spare + stated.boxes, stated.boxes)
     :order_inside_boxes => {
       orders = try factorial_up_to(stated.items, answer)
-      :times(orders, try @side_count(stated, answer))
+      :times(orders, try @side_count(stated, answer, budget))
     }
     :times_box_orders => {
       orders = try factorial_up_to(stated.boxes, answer)
-      :times(try @side_count(stated, answer), orders)
+      :times(try @side_count(stated, answer, budget), orders)
     }
     :over_box_orders => {
       // The count that is divided can't be above this one, which is quick.
-      most = count_by_formula(Problem { ..stated.without_limits(), box_kind: :distinct })
+      loosest = Problem { ..stated.without_limits(), box_kind: :distinct }
+      most = try count_by_formula(loosest, edit budget)
       orders = try factorial_up_to(stated.boxes, most)
-      :divided_by(try @side_count(stated, answer.mul(orders)), orders)
+      :divided_by(try @side_count(stated, answer.mul(orders), budget), orders)
     }
   }
 }
 
-fn WrongMethod.side_count(self, stated: Problem, ceiling: Nat) -> Nat? {
+fn WrongMethod.side_count(self, stated: Problem, ceiling: Nat, budget: Budget) -> Nat? {
   side = @side_problem(stated) else panic("the method has a side problem")
-  solver.solve_up_to(side, ceiling)?.count
+  solver.solve_up_to(side, ceiling, budget)?.count
 }
 
 // The total for identical boxes can need far more memory than the stated problem. So first count
 // just the ways in which one box has the smallest size that breaks the limit, up to the answer.
-fn could_be_breaking_ways(stated: Problem, answer: Nat) -> Bool {
+fn could_be_breaking_ways(stated: Problem, answer: Nat, budget: Budget) -> Bool {
   size = if stated.usual.least > 0 { 0 } else { stated.usual.most_of(stated.items) + 1 }
   items = Count.of(stated.items - size) else return false
   others = Problem { ..stated.without_limits(), items, boxes: stated.boxes - 1 }
-  solver.solve_up_to(others, answer) is not none
+  solver.solve_up_to(others, answer, budget) is not none
 }
 
 // There may be billions of usual boxes, so one of them stands for all.
-fn count_breaks_box_by_box(stated: Problem, total: Nat) -> Nat {
+fn count_breaks_box_by_box(stated: Problem, total: Nat, edit budget: Budget) -> Nat? {
   proved require stated.box_kind == :distinct, stated.boxes > 0
   proved require total.value() == number_of_ways(unlimited(stated))
-  claim result.value() == range_list(0, stated.boxes).sum(box => ways_that_break(stated, box)) by {
+  claim if result is some(breaks) {
+    breaks.value() == range_list(0, stated.boxes).sum(box => ways_that_break(stated, box))
+  } by {
     ways.breaks_by_limit(stated)
   }
 
@@ -195,18 +201,22 @@ fn count_breaks_box_by_box(stated: Problem, total: Nat) -> Nat {
       each => total.value() - ways_that_keep(stated, span_of(each.limit))
     )
 
-    sum = sum.add(count_breaks(stated, entry.limit, total))
+    sum = sum.add(try count_breaks(stated, entry.limit, total, edit budget))
   }
 
-  sum.add(count_breaks(stated, stated.usual, total).mul(Nat.from_u64(u64(stated.usual_boxes()))))
+  usual_breaks = try count_breaks(stated, stated.usual, total, edit budget)
+  sum.add(usual_breaks.mul(Nat.from_u64(u64(stated.usual_boxes()))))
 }
 
 // The ways in which one box breaks this limit. It makes no difference which box that is.
-fn count_breaks(stated: Problem, limit: Limit, total: Nat) -> Nat {
+fn count_breaks(stated: Problem, limit: Limit, total: Nat, edit budget: Budget) -> Nat? {
   proved require stated.box_kind == :distinct, stated.boxes > 0
-  claim result.value() == total.value() - ways_that_keep(stated, span_of(limit))
+  claim if result is some(breaks) {
+    breaks.value() == total.value() - ways_that_keep(stated, span_of(limit))
+  }
 
   keeping = stated.with_limits(Limit {}, [SpecialBox { box: 0, limit }])
   proof ways.any_box_can_keep_it(keeping, stated, 0, limit)
-  total.checked_sub(count_by_formula(keeping)) else panic("a limit adds no ways")
+  kept = try count_by_formula(keeping, edit budget)
+  total.checked_sub(kept) else panic("a limit adds no ways")
 }
