@@ -4,12 +4,12 @@ import ./budget { Budget }
 import ./problem { Problem }
 import ./recurrence
 import ./slip { Slip }
-import ./solver { Solution }
+import ./solver { Counted, Solution }
 import ./ways { number_of_ways }
 import ./wrong_method { Miscount }
 
-// `altered` is the solution of the problem that these slips lead to.
-pub data Suggestion { slips: List<Slip>, altered: Solution }
+// `altered` is the problem that these slips lead to.
+pub data Suggestion { slips: List<Slip>, altered: Counted }
 
 pub data Causes { suggestions: List<Suggestion>, miscounts: List<Miscount> }
 
@@ -117,7 +117,9 @@ fn suggest(solution: Solution, candidates: [List<Slip>], answer: Nat) -> List<Su
 
     tried.push(guess)
     altered = solver.solve_up_to(guess, answer, budget_for(solution, guess)) else continue
-    if altered.count.compare(answer) == 0 { found.push(Suggestion { slips, altered }) }
+    if altered.count.compare(answer) == 0 {
+      found.push(Suggestion { slips, altered: altered.without_working() })
+    }
   }
 
   found

@@ -3,7 +3,7 @@ import big { Nat }
 import ./arithmetic { Calculation }
 import ./diagnosis { Causes, Suggestion }
 import ./problem { Problem }
-import ./solver { Solution }
+import ./solver { Counted, Solution }
 import ./speech { number }
 import ./ways { number_of_ways }
 import ./wrong_method { Miscount, WrongMethod }
@@ -77,7 +77,7 @@ fn describe(stated: Problem, suggestion: Suggestion) -> List<Text> {
   lines
 }
 
-fn describe_version(altered: Solution) -> List<Text> {
+fn describe_version(altered: Counted) -> List<Text> {
   // The problem that is read out, with its limits, is the one whose number of ways ends the
   // version.
   claim result.size >= 2

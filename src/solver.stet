@@ -30,6 +30,12 @@ pub type Solution {
   claim @count.value() == number_of_ways(@problem)
   claim @counts.get(@problem) == @count, are_true(@counts)
 
+// A problem's count without its working, which may take hundreds of megabytes.
+pub type Counted { pub readonly problem: Problem, pub readonly count: Nat }
+  claim @count.value() == number_of_ways(@problem)
+
+pub fn Solution.without_working(self) -> Counted { Counted { problem: @problem, count: @count } }
+
 spec fn are_true(counts: Map<Problem, Nat>) -> Bool {
   every problem, count in counts { count.value() == number_of_ways(problem) }
 }
