@@ -1,6 +1,6 @@
 // Looks for altered assumptions and wrong methods that reproduce a student's wrong answer.
 import big { Nat }
-import ./budget { Budget }
+import ./budget { Cost }
 import ./problem { Problem }
 import ./recurrence
 import ./slip { Slip }
@@ -66,8 +66,8 @@ pub fn find_miscounts(solution: Solution, answer: Nat) -> List<Miscount> {
     counted = method.side_problem(stated) else stated
     if not is_affordable(stated, counted) { continue }
 
-    budget = budget_for(solution, counted)
-    if method.reproduce(solution, answer, budget) is some(miscount) { found.push(miscount) }
+    allowed = allowed_cost(solution, counted)
+    if method.reproduce(solution, answer, allowed) is some(miscount) { found.push(miscount) }
   }
 
   found
@@ -111,12 +111,15 @@ fn suggest(solution: Solution, candidates: [List<Slip>], answer: Nat) -> List<Su
   stated = solution.problem
   var found = List<Suggestion>(), tried = List<Problem>()
   for slips in candidates {
+    invariant every suggestion in found { tried.has(suggestion.altered.problem) }
+    invariant has_no_version_twice(found)
+
     guess = slip.apply_all(stated, slips) else continue
     if not is_affordable(stated, guess) { continue }
     if tried.any(earlier => earlier.is_same_as(guess)) { continue }
 
     tried.push(guess)
-    altered = solver.solve_up_to(guess, answer, budget_for(solution, guess)) else continue
+    altered = solver.solve_up_to(guess, answer, allowed_cost(solution, guess)) else continue
     if altered.count.compare(answer) == 0 {
       found.push(Suggestion { slips, altered: altered.without_working() })
     }
@@ -136,16 +139,19 @@ fn is_affordable(stated: Problem, guess: Problem) -> Bool {
     and recurrence.estimated_steps(guess) <= max(recurrence.estimated_steps(stated), many_steps)
 }
 
-// About what `many_steps` simple steps take, which is a second or two.
-const much_work = 250_000_000
+// About what `many_steps` simple steps take, which is two seconds and 700 megabytes.
+const large_cost = Cost { work: 250_000_000, memory: 90_000_000 }
 
 // Estimates can't tell that 5,000 items in 5,000 boxes take 2 steps with a minimum, or that one
-// step may take a minute. So a guess with many items is held to the work that the stated problem
-// took.
-fn budget_for(solution: Solution, guess: Problem) -> Budget {
-  if guess.items <= many_items { return Budget {} }
+// step may take a minute. So a guess with many items is held to what the stated problem really
+// cost.
+fn allowed_cost(solution: Solution, guess: Problem) -> Cost? {
+  if guess.items <= many_items { return none }
 
   // One that seems to have too many steps gets a brief try, since its limits may leave only a few.
-  least = if recurrence.estimated_steps(guess) <= many_steps { much_work } else { much_work / 10 }
-  Budget { limit: max(2 * solution.work, least) }
+  divisor = if recurrence.estimated_steps(guess) > many_steps { 10 } else { 1 }
+  Cost {
+    work: max(2 * solution.cost.work, large_cost.work / divisor),
+    memory: max(2 * solution.cost.memory, large_cost.memory / divisor),
+  }
 }

@@ -184,5 +184,5 @@ test "one box's limit can be spread and then tightened, where the general limit 
 
 test "a guess of up to 1,000 items is never given up on" (guess: Problem, items: FewItems) {
   quickest = solver.solve(plain(0, :distinct, 1, :distinct))
-  expect budget_for(quickest, Problem { ..guess, items }).limit is none
+  expect allowed_cost(quickest, Problem { ..guess, items }) is none
 }

@@ -91,10 +91,9 @@ pub fn work_to_split(problem: Problem) -> i128 {
     else => 2
   }
 
-  // Each number of choices is written about four times on its way into a branch.
   has_choices = rule is :choose_contents | :companions
   words = if has_choices { most_words_in_choice(problem.items, sizes) } else { 0 }
-  i128(possibilities) * (words_in_a_branch + 4 * words)
+  i128(possibilities) * (words_in_a_branch + words)
 }
 
 const words_in_a_branch = 16

@@ -1,6 +1,6 @@
 // Counts the ways for a problem, by first counting each smaller problem that it depends on.
 import big { Nat }
-import ./budget { Budget, words_in }
+import ./budget { Budget, Cost }
 import ./problem { Problem }
 import ./recurrence { Branch, Rule, is_later_seating, is_seating }
 import ./ways { number_of_ways }
@@ -25,7 +25,7 @@ pub type Solution {
   pub readonly count: Nat,
   // Every problem that was counted, each after those that it depends on.
   pub readonly counts: Map<Problem, Nat>,
-  pub readonly work: i128,  // What the count took from its budget.
+  pub readonly cost: Cost,
 }
   claim @count.value() == number_of_ways(@problem)
   claim @counts.get(@problem) == @count, are_true(@counts)
@@ -60,16 +60,18 @@ fn work_step(problem: Problem, take branches: List<Branch>, counts: Map<Problem,
   Step { problem, rule, terms, count }
 }
 
+const words_in_an_entry = 24  // Of `counts`, as measured with small numbers.
+
 // Returns none as soon as the count is known to be above the ceiling. No problem has fewer ways
-// than one that it depends on, so that is often long before the end. It also returns none if the
-// budget runs out.
-pub fn solve_up_to(problem: Problem, ceiling: Nat?, allowed: Budget = Budget {}) -> Solution? {
+// than one that it depends on, so that is often long before the end. It also returns none if it
+// would cost more than is allowed.
+pub fn solve_up_to(problem: Problem, ceiling: Nat?, allowed: Cost? = none) -> Solution? {
   claim if result is some(solution) { solution.problem == problem }
   claim if result is some(solution) and is_seating(problem) {
     solution.counts.size <= problem.items + 1
   }
 
-  var budget = allowed
+  var budget = Budget(allowed)
 
   // This keeps its own stack, since a chain of smaller problems can be a million long.
   var counts = Map<Problem, Nat>(), waiting: List<Problem> = [problem]
@@ -88,8 +90,9 @@ pub fn solve_up_to(problem: Problem, ceiling: Nat?, allowed: Budget = Budget {})
     if unknown.is_empty() {
       numbers = branches.size + 1
       count = work_step(next, branches, counts).count
-      if not budget.spend(i128(numbers) * words_in(count)) { return none }
+      if not budget.spend(i128(numbers) * count.limbs.size) { return none }
       if ceiling is some(highest) and count.compare(highest) > 0 { return none }
+      budget.keep(words_in_an_entry + count.limbs.size)
       counts[next] = count
     } else {
       waiting.push(next)
@@ -99,7 +102,7 @@ pub fn solve_up_to(problem: Problem, ceiling: Nat?, allowed: Budget = Budget {})
 
   proof if is_seating(problem) { one_step_per_item(problem, counts.keys()) }
   count = counts.get(problem) else panic("the problem itself is counted last")
-  Solution { problem, count, counts, work: budget.spent }
+  Solution { problem, count, counts, cost: budget.spent }
 }
 
 proof fn one_step_per_item(problem: Problem, steps: [Problem]) {
