@@ -24,21 +24,11 @@ expect '1000000 identical items into 2 distinct boxes answer 1000000' \
 expect '1000000 identical items into 2 distinct boxes exactly 500000 answer 2' \
   'You may have multiplied by the orders of the boxes.'
 
-# In each of these, the limits leave a short working, and loosening them leaves a vast one. The answer
-# is too large to stop a count early. Takes the items, their kind, the boxes and a loose maximum.
-expect_with_tight_limits() {
-  share=$(($1 / $3))
-  for box_kind in identical distinct; do
-    for limit in "at least $share" "exactly $share" "at least $share at most $4"; do
-      expect "$1 $2 items into $3 $box_kind boxes $limit answer 9999 choose 4999" 'The answer is'
-    done
-  done
-}
-
-expect_with_tight_limits 5000 identical 5000 4999
-expect_with_tight_limits 5000 distinct 5000 200
-expect_with_tight_limits 1000000 identical 1000000 999999
-expect_with_tight_limits 4000000000 identical 2 3999999999
+# Here the wrong methods need vast counts too. slow/search.sh has more problems of this kind.
+for box_kind in identical distinct; do
+  expect "1000000 identical items into 1000000 $box_kind boxes at least 1 answer 9999 choose 4999" \
+    'The answer is 1 way.'
+done
 
 # A cause is still found in a version that has many items, but takes only a second or two.
 expect '1000000 identical items into 2 distinct boxes answer 999999' \
