@@ -1,11 +1,7 @@
 # Notes
 
 ## Open questions
-- Is it right to read a long formula back in parts? The ticket shows one sentence, but a formula may
-  have any number of terms, and rule 2 keeps sentences short. So it's split only where that sentence
-  would have over 20 words.
-- May a formula pass through a fraction on its way to a whole number? It may for now, so
-  `7 divided by 2 times 6` is 21. One that ends in a fraction is refused, as `answer 3.5` is.
+None.
 
 ## Rules that must always hold
 1. The count that I hear is exactly the number of ways for the problem that I stated.
@@ -28,6 +24,8 @@
     it.
 14. If no single cause fits, I hear every allowed pair that does, unless it's too large to try. I hear
     no version twice.
+15. The search tries every altered problem of up to 1,000 items and about two million steps that a
+    mistake or an allowed pair leads to.
 
 ## Other rules
 - The sentences are in English.
@@ -60,6 +58,8 @@
   methods, in README.md's order, all numbered together. Only if there is none does it suggest every
   pair of altered assumptions that fits and doesn't contradict itself. Where two lead to the same
   problem, it names the first.
+- Two mistakes about the minimum never make a pair. Nor do two about the maximum, or two about which
+  boxes have a limit, and assuming equal shares is one of those.
 - Mixing up "at least" and "at most" changes only a limit that is read back with those words, and
   `at most 0` is read back as "exactly 0". It's never paired with another mistake in a minimum or a
   maximum.
@@ -74,8 +74,11 @@
   no answer.
 - For a wrong method, limits are taken as stated. A maximum counts even if no box could reach it.
 - A misread minimum or maximum is tried on all the boxes at once, and not on each box by itself.
-- `check` doesn't try an altered problem that is both larger than the stated one and large in itself:
+- `check` may skip an altered problem that is both larger than the stated one and large in itself:
   over 1,000 items, or over about two million steps. The falling factorial is sized by its items alone,
   however many boxes it has. A wrong method may be skipped if it needs the count of such a problem.
+- Where it does try one of over 1,000 items, it gives up once that has taken both twice the stated
+  problem's work or memory, and about what two million simple steps take. One that seems to have more
+  steps gets a tenth of the latter. Work is counted and not timed, so every machine finds the same causes.
 - A problem with a special box is sized as if every box took steps, both for the warning and for which
   altered problems are tried.

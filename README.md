@@ -47,6 +47,11 @@ A request may use about half of the machine's memory, or half of `STET_MEMORY` i
 size such as `4G`. If it needs more, you hear a few lines of technical report, and then "I had to
 stop, because this request needs too much memory."
 
+The search for a cause tries every altered problem of up to 1,000 items and about two million steps,
+however long that takes. It may skip a larger one without saying so. It gives up on a version with
+more items after about two seconds of work, or twice what your own problem took if that is more. There
+may be a dozen such versions.
+
 A problem in which one box has its own limit is sized box by box, even if it's quick to count. With
 very many boxes it gets the warning, and the search for a cause may run out of memory. This one
 does, after its verdict:
@@ -126,6 +131,8 @@ Checking your answer:
   in this way.
 - An altered version of your problem is suggested only if its true number of ways is exactly your
   number. That the mistake which is named really leads to that version is only tested.
+- No two of the versions that are found have the same items, boxes and limit on each box. That each is
+  then read out just once is only tested.
 - A wrong method is suggested only if it is for your kind of problem, and gives exactly your number when
   it is worked as the list above says. That it is given the right name is only tested.
 - No line of a suggested version or wrong method is left out.
@@ -162,7 +169,9 @@ stop if it didn't. That this never happens is only tested.
 - That sentences have at most 20 words and no symbols or columns, and that `steps` never uses a
   count before working it out.
 - That a misunderstanding which gives your number is found, and that each one that is named changes
-  the problem, and doesn't contradict the version that follows it.
+  the problem, and agrees with the version that follows it.
+- That if no single cause fits, every allowed pair of misunderstandings that does is found, unless it
+  is too large to try. NOTES.md says which pairs are ruled out.
 - That every wrong method which gives your number is found, unless it needs too large a count, and is
   said in order after the altered assumptions. That it replaces pairs of them, and that none is tried
   if your number or the right one is 0.
@@ -170,5 +179,7 @@ stop if it didn't. That this never happens is only tested.
   number of boxes are then counted with no warning. In billions of boxes, they are checked at once too.
 - That slow work gets its warning, and that work stops when it needs too much memory, on a few
   requests of each kind.
+- That the search for a cause ends within seconds and within 1 GB, on about 30 large problems that are
+  quick to solve. Most are in slow/search.sh, which is run by hand.
 
 It has not been tried with a real screen reader.
