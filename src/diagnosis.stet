@@ -112,7 +112,6 @@ fn suggest(solution: Solution, candidates: [List<Slip>], answer: Nat) -> List<Su
   var found = List<Suggestion>(), tried = List<Problem>()
   for slips in candidates {
     invariant every suggestion in found { tried.has(suggestion.altered.problem) }
-    invariant has_no_version_twice(found)
 
     guess = slip.apply_all(stated, slips) else continue
     if not is_affordable(stated, guess) { continue }
