@@ -28,57 +28,58 @@ None.
     mistake or an allowed pair leads to.
 
 ## Other rules
-- The sentences are in English.
+
+### Stating a problem
 - The order of items inside a box never matters.
 - Zero items and zero boxes are allowed. Placing no items is 1 way, unless a box has a minimum.
 - Limits that the items can't meet give 0 ways, with the reason. A minimum above its maximum, or a
   bound that's given twice, is refused.
 - A single box's minimum or maximum replaces the general one, and the box keeps the other bound.
 - A limit for a single box is refused if the boxes are identical, since it would tell that box apart.
-- A number of items, boxes or cases, or a limit, is at most 2 to the power 48. An answer has no limit,
-  and nor has a number that is a whole term of a formula.
+- A number of items, boxes or cases, or a limit, is at most 2 to the power 48.
 - `different` and `distinguishable` mean distinct, and `indistinguishable` means identical. `with`,
   `and` and `holds` may join limits. Any other unexpected word is refused.
+
+### What is heard
 - Distinct items in distinct boxes that each hold at most 1, with no minimum, are explained by the
-  falling factorial, even inside another working. Problems with no items, one box or too many items
-  have their own sentences.
-- If the falling factorial is its main step, `solve` says a formula, such as "10 factorial divided by
-  7 factorial", or "4 factorial" for as many items as boxes. `steps` says no formula.
+  falling factorial, even inside another working. That takes at least one item, at least two boxes,
+  and room for every item. As the main step of `solve`, it ends with a formula, such as "10 factorial
+  divided by 7 factorial", or "4 factorial" for as many items as boxes.
 - A method describes only the rules that its working uses. It says to skip possibilities only if a
   limit is in force where they are tried. The falling factorial has no possibilities.
+- If its main step has more than six possibilities, `solve` reads five and totals the others. `steps`
+  reads them all, and says no formula.
 - The warning about slow work is said at most once, straight after the problem is read back. The work
-  then goes ahead, however long it takes.
-- If its main step has more than six possibilities, `solve` reads five and totals the others.
-- My formula is worked out before anything is said, since it may yet be refused. So a slow one gets no
-  warning. It's read back after any warning about the problem, just before the verdict.
-- A formula is read back in one sentence if that has at most 20 words. Otherwise each term has its own
-  line, and the value comes last.
-- `check` gives the right count after a wrong answer.
+  then goes ahead, however long it takes. My formula is worked out before anything is said, since it
+  may yet be refused, so it never causes the warning.
+
+### Looking for a cause
 - `check` suggests every single cause that fits: first the altered assumptions, and then the wrong
-  methods, in README.md's order, all numbered together. Only if there is none does it suggest every
-  pair of altered assumptions that fits and doesn't contradict itself. Where two lead to the same
-  problem, it names the first.
-- Two mistakes about the minimum never make a pair. Nor do two about the maximum, or two about which
-  boxes have a limit, and assuming equal shares is one of those.
-- Mixing up "at least" and "at most" changes only a limit that is read back with those words, and
-  `at most 0` is read back as "exactly 0". It's never paired with another mistake in a minimum or a
-  maximum.
-- Applying the limit to only one box is never paired with assuming that no box is empty, or that no box
-  holds more than one item. Its pair with treating the boxes as distinct comes after all other pairs.
-- A misread limit is named before applying one box's limit to every box. If the general limit can't be
-  misread in that way, the two are named the other way round, after the other pairs.
-- A wrong method is worked on the stated problem, and is never part of a pair. It needs at least 2
-  items and 2 boxes, and isn't tried if my number or the right one is 0.
+  methods, in README.md's order, all numbered together. Where two causes lead to the same problem, it
+  names the first.
+- A misread minimum or maximum is tried on all the boxes at once. Mixing up "at least" and "at most"
+  changes only a limit that is read back with those words, and `at most 0` is read back as "exactly 0".
+- Pairs are suggested only if no single cause fits. Any two altered assumptions are an allowed pair,
+  except for these:
+  - two about the minimum, two about the maximum, or two about which boxes have a limit, which
+    includes assuming equal shares
+  - mixing up "at least" and "at most", with a mistake in a minimum or a maximum
+  - applying the limit to only one box, with assuming that no box is empty or that none holds more
+    than one item
+
+  A misread limit is named before applying one box's limit to every box. If the general limit can't be
+  misread in that way, the two are named the other way round, after the other pairs. Last of all comes
+  treating the boxes as distinct, with applying the limit to only one.
+- A wrong method is worked on the stated problem, and is never part of a pair. A maximum counts even if
+  no box could reach it. A method needs at least 2 items and 2 boxes, and isn't tried if my number or
+  the right one is 0. A fraction or a negative number fits no answer.
 - A wrong method is said in four lines: what I may have done, why it's wrong, its arithmetic, and
-  that this is my number. Factorials are said as their values. A fraction or a negative number fits
-  no answer.
-- For a wrong method, limits are taken as stated. A maximum counts even if no box could reach it.
-- A misread minimum or maximum is tried on all the boxes at once, and not on each box by itself.
-- `check` may skip an altered problem that is both larger than the stated one and large in itself:
-  over 1,000 items, or over about two million steps. The falling factorial is sized by its items alone,
-  however many boxes it has. A wrong method may be skipped if it needs the count of such a problem.
-- Where it does try one of over 1,000 items, it gives up once that has taken both twice the stated
-  problem's work or memory, and about what two million simple steps take. One that seems to have more
-  steps gets a tenth of the latter. Work is counted and not timed, so every machine finds the same causes.
-- A problem with a special box is sized as if every box took steps, both for the warning and for which
-  altered problems are tried.
+  that this is my number. Factorials are said as their values.
+- A version is too large only if it's beyond the sizes in rule 15. The same goes for a count that a
+  wrong method needs. Work is counted and not timed, so every machine finds the same causes.
+  - It's skipped if it has over 1,000 items and more than my problem, or over about two million steps
+    and more than my problem. The falling factorial is sized by its items alone, however many boxes it
+    has.
+  - Otherwise, if it has over 1,000 items, it's given up once it has taken both twice my problem's work
+    or memory, and about what two million simple steps take. One that seems to have more steps gets a
+    tenth of the latter.
