@@ -1,10 +1,10 @@
 // Explains a solution in order: the answer, then the method, then the working.
 import big { Nat }
-import ./formula { Formula, formula_for }
+import ./closed_form { ClosedForm, closed_form_for }
 import ./method
 import ./problem { Limit, Problem }
 import ./recurrence { Event, Rule }
-import ./solver { Solution, Step, Term }
+import ./solver { Solution, Step, WorkedBranch }
 import ./speech { label, number, ways }
 
 pub type Detail = main_step | every_step
@@ -58,7 +58,7 @@ fn main_step_lines(solution: Solution) -> List<Text> {
 
   // These rules only restate the problem, so the recurrence itself is still to come.
   while step.rule is :set_aside | :spare_boxes {
-    step = solution.step(step.terms[0].branch.rest)
+    step = solution.step(step.branches[0].branch.rest)
     lines.push("Here is where that number comes from.")
     lines.append(step_lines(step, :main_step))
   }
@@ -75,13 +75,14 @@ fn step_lines(step: Step, detail: Detail) -> List<Text> {
     :impossible => [why_impossible(problem)]
     :no_items => ["There is nothing to place."]
     :one_box => ["Everything goes in that box."]
-    :product | :falling_factorial | :set_aside | :spare_boxes => term_lines(problem, step.terms[0])
+    :product | :falling_factorial | :set_aside | :spare_boxes =>
+      branch_lines(problem, step.branches[0])
     else => possibility_lines(step, detail)
   })
 
   lines.push("This step gives {ways(step.count)}.")
-  if detail == :main_step and formula_for(problem) is some(closed) {
-    lines.push(formula_sentence(closed))
+  if detail == :main_step and closed_form_for(problem) is some(form) {
+    lines.push(closed_form_sentence(form))
   }
 
   lines
@@ -109,7 +110,7 @@ fn why_impossible(problem: Problem) -> Text {
 }
 
 fn possibility_lines(step: Step, detail: Detail) -> List<Text> {
-  all = step.terms.size
+  all = step.branches.size
   is_shortened = detail == :main_step and all > spoken_possibilities + 1
   spoken = if is_shortened { spoken_possibilities } else { all }
   opening: Text = if all == 1 {
@@ -119,15 +120,15 @@ fn possibility_lines(step: Step, detail: Detail) -> List<Text> {
   }
 
   var lines: List<Text> = [opening], total = Nat.zero()
-  for index, term in step.terms[..spoken] {
+  for index, worked in step.branches[..spoken] {
     if all > 1 { lines.push("Possibility {label(index)}.") }
-    lines.append(term_lines(step.problem, term))
-    if index > 0 { lines.push(running_total(total, term.ways)) }
-    total = total.add(term.ways)
+    lines.append(branch_lines(step.problem, worked))
+    if index > 0 { lines.push(running_total(total, worked.ways)) }
+    total = total.add(worked.ways)
   }
 
   if is_shortened {
-    others = step.count.checked_sub(total) else panic("a step's count is the sum of its terms")
+    others = step.count.checked_sub(total) else panic("a step's count is the sum of its branches")
     lines.push("The other {(all - spoken).with_commas()} possibilities follow the same pattern.")
     lines.push("Together they have {ways(others)}.")
     lines.push(running_total(total, others))
@@ -141,8 +142,8 @@ fn running_total(before: Nat, added: Nat) -> Text {
   "Add to the total so far. {number(before)} plus {number(added)} is {number(before.add(added))}."
 }
 
-fn term_lines(problem: Problem, term: Term) -> List<Text> {
-  branch = term.branch
+fn branch_lines(problem: Problem, worked: WorkedBranch) -> List<Text> {
+  branch = worked.branch
   has_choice = branch.choices.to_u64() != 1
   var lines: List<Text> = [event_sentence(branch.event)]
   if has_choice {
@@ -150,9 +151,11 @@ fn term_lines(problem: Problem, term: Term) -> List<Text> {
   }
 
   lines.push("That leaves {in_brief(branch.rest)}.")
-  lines.push("That simpler problem has {ways(term.rest_count)}.")
+  lines.push("That simpler problem has {ways(worked.rest_count)}.")
   if has_choice {
-    lines.push("{number(branch.choices)} times {number(term.rest_count)} is {number(term.ways)}.")
+    lines.push(
+      "{number(branch.choices)} times {number(worked.rest_count)} is {number(worked.ways)}."
+    )
   }
 
   lines
@@ -191,8 +194,8 @@ fn choice_sentence(problem: Problem, event: Event, choices: Nat) -> Text {
 
 fn choose(from: Int, chosen: Int) -> Text { "{from.with_commas()} choose {chosen.with_commas()}" }
 
-fn formula_sentence(formula: Formula) -> Text {
-  match formula {
+fn closed_form_sentence(form: ClosedForm) -> Text {
+  match form {
     :power(base, exponent) =>
       "As a formula, that is {base.with_commas()} to the power {exponent.with_commas()}."
     :stars_and_bars(places, bars) =>

@@ -5,7 +5,7 @@ import ./arithmetic { most_words_in_choice, next_binomial }
 import ./problem { Count, Limit, Problem, SpecialBox }
 import ./ways { Span, boxes_of, number_of_ways, span_of, spans }
 
-part lemmas/rules, lemmas/formulas
+part lemmas/rules, lemmas/closed_forms
 
 // An explanation describes its rules in this order, so each comes before those that finish its
 // work.

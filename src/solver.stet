@@ -6,7 +6,11 @@ import ./recurrence { Branch, Rule, is_later_seating, is_seating }
 import ./ways { number_of_ways }
 
 // A branch with its numbers filled in.
-pub type Term { pub readonly branch: Branch, pub readonly rest_count: Nat, pub readonly ways: Nat }
+pub type WorkedBranch {
+  pub readonly branch: Branch,
+  pub readonly rest_count: Nat,
+  pub readonly ways: Nat,
+}
   claim @ways.value() == @branch.choices.value() * @rest_count.value()
   claim @rest_count.value() == number_of_ways(@branch.rest)
 
@@ -14,10 +18,11 @@ pub type Term { pub readonly branch: Branch, pub readonly rest_count: Nat, pub r
 pub type Step {
   pub readonly problem: Problem,
   pub readonly rule: Rule,
-  pub readonly terms: List<Term>,
+  pub readonly branches: List<WorkedBranch>,
   pub readonly count: Nat,
 }
-  claim @count.value() == recurrence.starting_count(@rule) + @terms.sum(term => term.ways.value())
+  claim @count.value()
+    == recurrence.starting_count(@rule) + @branches.sum(each => each.ways.value())
   claim @count.value() == number_of_ways(@problem)
 
 pub type Solution {
@@ -43,10 +48,10 @@ spec fn are_true(counts: Map<Problem, Nat>) -> Bool {
 fn work_step(problem: Problem, take branches: List<Branch>, counts: Map<Problem, Nat>) -> Step {
   proved require are_true(counts), recurrence.add_up(problem, branches)
   claim result.problem == problem
-  claim every term in result.terms { counts.get(term.branch.rest) == term.rest_count }
+  claim every each in result.branches { counts.get(each.branch.rest) == each.rest_count }
 
   rule = recurrence.rule_for(problem)
-  var terms = List<Term>(), count = Nat.from_u64(recurrence.starting_count(rule))
+  var worked = List<WorkedBranch>(), count = Nat.from_u64(recurrence.starting_count(rule))
   for done, branch in take branches {
     invariant count.value()
       == recurrence.starting_count(rule) + recurrence.total_ways((old branches)[..done])
@@ -54,10 +59,10 @@ fn work_step(problem: Problem, take branches: List<Branch>, counts: Map<Problem,
     rest_count = counts.get(branch.rest) else panic("smaller problems are counted first")
     product = branch.choices.mul(rest_count)
     count = count.add(product)
-    terms.push(Term { branch, rest_count, ways: product })
+    worked.push(WorkedBranch { branch, rest_count, ways: product })
   }
 
-  Step { problem, rule, terms, count }
+  Step { problem, rule, branches: worked, count }
 }
 
 const words_in_an_entry = 24  // Of `counts`, as measured with small numbers.
@@ -121,7 +126,7 @@ pub fn solve(problem: Problem) -> Solution {
   solve_up_to(problem, none) else panic("there is no ceiling to pass")
 }
 
-// Works out the step for one of the problems in `counts` again. Keeping every step's terms would
+// Works out the step for one of the problems in `counts` again. Keeping every step's branches would
 // take far more memory than the counts do.
 pub fn Solution.step(self, problem: Problem) -> Step {
   claim result.problem == problem
@@ -129,7 +134,7 @@ pub fn Solution.step(self, problem: Problem) -> Step {
   // The main step gives the solution's count, and each step uses the counts that others gave.
   claim if problem == @problem { result.count.value() == @count.value() }
   claim if @counts.get(problem) is some(count) { result.count.value() == count.value() }
-  claim every term in result.terms { @counts.get(term.branch.rest) == term.rest_count }
+  claim every each in result.branches { @counts.get(each.branch.rest) == each.rest_count }
 
   work_step(problem, recurrence.branches(problem), @counts)
 }

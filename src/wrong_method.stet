@@ -2,7 +2,7 @@
 import big { Nat }
 import ./arithmetic { Calculation, factorial_up_to }
 import ./budget { Budget, Cost }
-import ./formula { count_by_formula }
+import ./closed_form { count_by_closed_form }
 import ./problem { Count, Limit, Problem, SpecialBox }
 import ./solver { Solution }
 import ./ways { box_limit, number_of_ways, span_of, unlimited, ways_that_break, ways_that_keep }
@@ -137,15 +137,15 @@ fn WrongMethod.work_toward(self, solution: Solution, answer: Nat, allowed: Cost?
       sharings = try @side_count(stated, answer, allowed)
       fillings = arithmetic.choose(stated.items, stated.items - spare).mul(sharings)
       rest = Problem { ..stated.without_limits(), items: spare }
-      :times(fillings, try count_by_formula(rest, edit budget))
+      :times(fillings, try count_by_closed_form(rest, edit budget))
     }
     :nothing_added_back => {
-      total = try count_by_formula(stated.without_limits(), edit budget)
+      total = try count_by_closed_form(stated.without_limits(), edit budget)
       :minus(total, try count_breaks_box_by_box(stated, total, edit budget))
     }
     :breaking_ways => {
       total = match stated.box_kind {
-        :distinct => try count_by_formula(stated.without_limits(), edit budget)
+        :distinct => try count_by_closed_form(stated.without_limits(), edit budget)
         :identical if could_be_breaking_ways(stated, answer, allowed) =>
           try @side_count(stated, answer.add(solution.count), allowed)
         :identical => return none
@@ -165,7 +165,7 @@ fn WrongMethod.work_toward(self, solution: Solution, answer: Nat, allowed: Cost?
     :over_box_orders => {
       // The count that is divided can't be above this one, which is quick.
       loosest = Problem { ..stated.without_limits(), box_kind: :distinct }
-      most = try count_by_formula(loosest, edit budget)
+      most = try count_by_closed_form(loosest, edit budget)
       orders = try factorial_up_to(stated.boxes, most)
       :divided_by(try @side_count(stated, answer.mul(orders), allowed), orders)
     }
@@ -218,6 +218,6 @@ fn count_breaks(stated: Problem, limit: Limit, total: Nat, edit budget: Budget) 
 
   keeping = stated.with_limits(Limit {}, [SpecialBox { box: 0, limit }])
   proof ways.any_box_can_keep_it(keeping, stated, 0, limit)
-  kept = try count_by_formula(keeping, edit budget)
+  kept = try count_by_closed_form(keeping, edit budget)
   total.checked_sub(kept) else panic("a limit adds no ways")
 }

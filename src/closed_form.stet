@@ -1,4 +1,5 @@
-// The textbook's closed form for a problem, where there is a short one.
+// The textbook's closed form for a problem, where there is a short one. The formula that a student
+// types is in answer.stet.
 import big { Nat }
 import ./arithmetic
 import ./budget { Budget }
@@ -6,14 +7,14 @@ import ./problem { Problem }
 import ./recurrence
 import ./ways { factorial, number_of_ways }
 
-pub type Formula =
+pub type ClosedForm =
   | power(base: Int, exponent: Int)
   | stars_and_bars(places: Int, bars: Int)
   | factorial_of(Int)
   | factorial_over_factorial(above: Int, below: Int)
 
-spec fn works_out_to(formula: Formula, count: Int) -> Bool {
-  match formula {
+spec fn works_out_to(form: ClosedForm, count: Int) -> Bool {
+  match form {
     :power(base, exponent) => ways.power(base, exponent) == count
     :stars_and_bars(places, bars) => ways.choose(places, bars) == count
     :factorial_of(n) => factorial(n) == count
@@ -21,12 +22,12 @@ spec fn works_out_to(formula: Formula, count: Int) -> Bool {
   }
 }
 
-pub fn formula_for(problem: Problem) -> Formula? {
-  claim if result is some(formula) { works_out_to(formula, number_of_ways(problem)) } by {
+pub fn closed_form_for(problem: Problem) -> ClosedForm? {
+  claim if result is some(form) { works_out_to(form, number_of_ways(problem)) } by {
     match recurrence.rule_for(problem) {
-      :product => recurrence.product_formula(problem)
-      :pascal => recurrence.pascal_formula(problem)
-      :falling_factorial => recurrence.falling_factorial_formula(problem)
+      :product => recurrence.product_closed_form(problem)
+      :pascal => recurrence.pascal_closed_form(problem)
+      :falling_factorial => recurrence.falling_factorial_closed_form(problem)
       else => {}
     }
   }
@@ -44,12 +45,12 @@ pub fn formula_for(problem: Problem) -> Formula? {
 // Follows the recurrence only as far as a power, or stars and bars, so it needs little memory. It
 // remembers no steps, and is only quick for distinct boxes of which at most one has a limit.
 // Returns none if the budget runs out.
-pub fn count_by_formula(problem: Problem, edit budget: Budget) -> Nat? {
+pub fn count_by_closed_form(problem: Problem, edit budget: Budget) -> Nat? {
   claim if result is some(count) { count.value() == number_of_ways(problem) }
 
   if not budget.spend(work_for_one_step(problem)) { return none }
 
-  match formula_for(problem) {
+  match closed_form_for(problem) {
     some(:power(base, exponent)) => arithmetic.power(base, exponent)
     some(:stars_and_bars(places, bars)) => arithmetic.choose(places, bars)
     else => {
@@ -59,7 +60,7 @@ pub fn count_by_formula(problem: Problem, edit budget: Budget) -> Nat? {
       for done, branch in branches {
         invariant count.value() == start + recurrence.total_ways(branches[..done])
 
-        count = count.add(branch.choices.mul(try count_by_formula(branch.rest, edit budget)))
+        count = count.add(branch.choices.mul(try count_by_closed_form(branch.rest, edit budget)))
       }
 
       count
@@ -68,7 +69,7 @@ pub fn count_by_formula(problem: Problem, edit budget: Budget) -> Nat? {
 }
 
 fn work_for_one_step(problem: Problem) -> i128 {
-  match formula_for(problem) {
+  match closed_form_for(problem) {
     some(:power(base, exponent)) => arithmetic.work_for_power(base, exponent)
     some(:stars_and_bars(places, bars)) => arithmetic.work_to_choose(places, bars)
     else => recurrence.work_to_split(problem)
