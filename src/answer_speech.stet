@@ -31,8 +31,8 @@ pub fn read_back(given: Answer) -> List<Text> {
 fn in_words(term: Term) -> Text {
   match term {
     :number(number) => speech.number(number)
-    :factorial(n) => "{n.with_commas()} factorial"
-    :choose(n, k) => "{n.with_commas()} choose {k.with_commas()}"
-    :power(base, exponent) => "{base.with_commas()} to the power {exponent.with_commas()}"
+    :factorial(n) => speech.factorial(n)
+    :choose(n, k) => speech.choose(n, k)
+    :power(base, exponent) => speech.power(base, exponent)
   }
 }

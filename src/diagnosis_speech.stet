@@ -137,6 +137,6 @@ fn in_words(calculation: Calculation) -> Text {
     :times(first, second) => "{number(first)} times {number(second)}"
     :minus(first, second) => "{number(first)} minus {number(second)}"
     :divided_by(first, second) => "{number(first)} divided by {number(second)}"
-    :choose(n, k) => "{n.with_commas()} choose {k.with_commas()}"
+    :choose(n, k) => speech.choose(n, k)
   }
 }

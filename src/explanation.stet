@@ -5,7 +5,7 @@ import ./method
 import ./problem { Limit, Problem }
 import ./recurrence { Event, Rule }
 import ./solver { Solution, Step, WorkedBranch }
-import ./speech { label, number, ways }
+import ./speech { choose, label, number, ways }
 
 pub type Detail = main_step | every_step
 
@@ -192,15 +192,13 @@ fn choice_sentence(problem: Problem, event: Event, choices: Nat) -> Text {
   }
 }
 
-fn choose(from: Int, chosen: Int) -> Text { "{from.with_commas()} choose {chosen.with_commas()}" }
-
 fn closed_form_sentence(form: ClosedForm) -> Text {
   match form {
-    :power(base, exponent) =>
-      "As a formula, that is {base.with_commas()} to the power {exponent.with_commas()}."
+    :power(base, exponent) => "As a formula, that is {speech.power(base, exponent)}."
     :stars_and_bars(places, bars) =>
       "By the stars and bars formula, that is {choose(places, bars)}."
-    :factorial_of(n) => "As a formula, that is {n.with_commas()} factorial."
-    :factorial_over_factorial(above, below) => "As a formula, that is {above.with_commas()} factorial divided by {below.with_commas()} factorial."
+    :factorial_of(n) => "As a formula, that is {speech.factorial(n)}."
+    :factorial_over_factorial(above, below) =>
+      "As a formula, that is {speech.factorial(above)} divided by {speech.factorial(below)}."
   }
 }

@@ -1,4 +1,4 @@
-// Words for numbers, limits and problems, which every command's sentences share.
+// Words for numbers, arithmetic, limits and problems, which every command's sentences share.
 import big { Nat }
 import ./problem { Limit, Problem }
 
@@ -31,6 +31,14 @@ pub fn boxes(count: Int) -> Text { counted(count, "box", "boxes") }
 
 // The spoken number of an item, a box or a case, which the code counts from 0.
 pub fn label(index: Int) -> Text { (index + 1).with_commas() }
+
+pub fn factorial(n: Int) -> Text { "{n.with_commas()} factorial" }
+
+pub fn choose(n: Int, k: Int) -> Text { "{n.with_commas()} choose {k.with_commas()}" }
+
+pub fn power(base: Int, exponent: Int) -> Text {
+  "{base.with_commas()} to the power {exponent.with_commas()}"
+}
 
 // What a box may hold, such as "at least 2 items".
 pub fn allowance(limit: Limit) -> Text {
