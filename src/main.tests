@@ -1,7 +1,7 @@
 // The whole command: its help, its refusals and its warning. The files main_*.tests have the other
 // subjects, and command.tests has what they share.
 import server/scenarios
-import ./command { refusal, run, success }
+import ./command { refusal, run, success, undiagnosed }
 import ./listener
 
 with scenarios
@@ -47,6 +47,28 @@ test "a check of large altered problems comes with one warning" {
     asked = "check 2000 identical 2 distinct boxes {limit} answer 7"
     expect run(asked).stdout.count("press Control C.") == 1
   }
+}
+
+test "one more item is enough to bring the warning for a search" {
+  expect run("check 275 identical items into 12 distinct boxes at least 1 answer 7")
+    == undiagnosed("""
+      The problem is to put 275 identical items into 12 distinct boxes.
+      Each box holds at least 1 item.
+      Your answer of 7 is too low.
+      The answer has 20 digits.
+      The answer is 13,359,469,836,275,179,344 ways.
+      """)
+
+  expect run("check 276 identical items into 12 distinct boxes at least 1 answer 7")
+    == undiagnosed("""
+      The problem is to put 276 identical items into 12 distinct boxes.
+      Each box holds at least 1 item.
+      This problem is large, so it may take a while.
+      To stop, press Control C.
+      Your answer of 7 is too low.
+      The answer has 20 digits.
+      The answer is 13,916,114,412,786,645,150 ways.
+      """)
 }
 
 test "the warning about slow work comes before the formula" {

@@ -126,6 +126,23 @@ test "a limit with both bounds is not mixed up once it has lost one" {
 
 // Other pairs, and versions that several causes lead to.
 
+test "one box's limit is spread and then misread, where the general one can't be" {
+  asked = "check 10 identical items into 3 distinct boxes exactly 2 box 1 at most 6 answer 12"
+  expect run(asked) == diagnosed("""
+    The problem is to put 10 identical items into 3 distinct boxes.
+    Box 1 holds from 2 to 6 items.
+    Each remaining box holds exactly 2 items.
+    Your answer of 12 is too high.
+    The answer is 1 way.
+    I found 1 possible cause.
+    You may have applied one box's limit to every box.
+    You may also have thought that a box cannot hold exactly its maximum.
+    In that version, you put 10 identical items into 3 distinct boxes.
+    Each box holds from 2 to 5 items.
+    That version has 12 ways, which is exactly your number.
+    """)
+}
+
 test "boxes that were taken as distinct can have the limit on just one of them" {
   asked = "check 6 distinct items into 3 identical boxes at least 1 answer 665"
   expect run(asked) == diagnosed("""

@@ -26,6 +26,28 @@ test "a formula's numbers are read back with commas" {
     """)
 }
 
+test "a long formula is read in parts, and may pass through a fraction" {
+  asked =
+    "check 11 distinct items into 4 distinct boxes box 1 exactly 1 box 2 exactly 4 box 3 exactly 4"
+  formula =
+    "1 divided by 4 factorial divided by 4 factorial divided by 2 factorial times 11 factorial"
+  expect run("{asked} answer {formula}") == success("""
+    The problem is to put 11 distinct items into 4 distinct boxes.
+    Box 1 holds exactly 1 item.
+    Box 2 holds exactly 4 items.
+    Box 3 holds exactly 4 items.
+    Each remaining box holds any number of items, or none.
+    Your formula is long, so I will read it in parts.
+    It starts with 1.
+    Then divided by 4 factorial.
+    Then divided by 4 factorial.
+    Then divided by 2 factorial.
+    Then times 11 factorial.
+    That is the whole formula, which is 34,650.
+    Your answer of 34,650 is correct.
+    """)
+}
+
 test "choosing more than there are gives 0, and is read back in Western digits" {
   asked = "check 5 identical items into 3 distinct boxes at most 1"
   formula = "٣ choose ٥"

@@ -27,6 +27,65 @@ test "solve reads the problem back, and then explains it" {
     """)
 }
 
+test "solve reads five of many possibilities, and totals the others" {
+  asked = "solve 12 distinct items into 2 distinct boxes at least 2"
+  expect run(asked) == success("""
+    The problem is to put 12 distinct items into 2 distinct boxes.
+    Each box holds at least 2 items.
+    The answer is 4,070 ways.
+    Here is the method.
+    While some box has a limit, fill the boxes one at a time.
+    Take one box, and try each number of items that it may hold.
+    The items are distinct, so count the choices of which items go in.
+    Multiply by the ways to put the other items in the other boxes.
+    Add those products.
+    With only one box, all the items go in it, and that is 1 way.
+    Skip any possibility that would break a limit.
+    Here is the main step.
+    Consider 12 items in 2 boxes, with at least 2 items per box.
+    There are 9 possibilities.
+    Possibility 1.
+    The last box gets 2 items.
+    The number of choices is 12 choose 2, which is 66.
+    That leaves 10 items in 1 box, with at least 2 items per box.
+    That simpler problem has 1 way.
+    66 times 1 is 66.
+    Possibility 2.
+    The last box gets 3 items.
+    The number of choices is 12 choose 3, which is 220.
+    That leaves 9 items in 1 box, with at least 2 items per box.
+    That simpler problem has 1 way.
+    220 times 1 is 220.
+    Add to the total so far. 66 plus 220 is 286.
+    Possibility 3.
+    The last box gets 4 items.
+    The number of choices is 12 choose 4, which is 495.
+    That leaves 8 items in 1 box, with at least 2 items per box.
+    That simpler problem has 1 way.
+    495 times 1 is 495.
+    Add to the total so far. 286 plus 495 is 781.
+    Possibility 4.
+    The last box gets 5 items.
+    The number of choices is 12 choose 5, which is 792.
+    That leaves 7 items in 1 box, with at least 2 items per box.
+    That simpler problem has 1 way.
+    792 times 1 is 792.
+    Add to the total so far. 781 plus 792 is 1,573.
+    Possibility 5.
+    The last box gets 6 items.
+    The number of choices is 12 choose 6, which is 924.
+    That leaves 6 items in 1 box, with at least 2 items per box.
+    That simpler problem has 1 way.
+    924 times 1 is 924.
+    Add to the total so far. 1,573 plus 924 is 2,497.
+    The other 4 possibilities follow the same pattern.
+    Together they have 1,573 ways.
+    Add to the total so far. 2,497 plus 1,573 is 4,070.
+    This step gives 4,070 ways.
+    So the answer is 4,070 ways.
+    """)
+}
+
 test "steps works up from the simplest problem" {
   output = run("steps '٤ distinct items into ٣ distinct boxes'").stdout
   expect output.contains("The working has 5 steps.\nStep 1.\nConsider 0 items in 3 boxes")

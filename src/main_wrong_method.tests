@@ -35,6 +35,21 @@ test "a student who added nothing back is told so" {
     """)
 }
 
+test "a student who counted the ways that break a limit is told so, with identical boxes" {
+  asked = "check 6 distinct items into 3 identical boxes at least 2 answer 107"
+  expect run(asked) == diagnosed("""
+    The problem is to put 6 distinct items into 3 identical boxes.
+    Each box holds at least 2 items.
+    Your answer of 107 is too high.
+    The answer is 15 ways.
+    I found 1 possible cause.
+    You may have counted the ways that break a limit.
+    Those must still be subtracted from all the ways.
+    That method gives 122 minus 15, which is 107.
+    That is exactly your number.
+    """)
+}
+
 test "the ways that break a limit are recognised at once, in billions of boxes" {
   asked =
     "check 3 distinct items into 4000000000 distinct boxes at most 1 answer 47999999992000000000"
