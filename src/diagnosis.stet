@@ -25,10 +25,6 @@ spec fn has_no_version_twice(found: [Suggestion]) -> Bool {
 
 pub fn find_causes(solution: Solution, answer: Nat) -> Causes {
   claim every suggestion in result.suggestions {
-    suggestion.altered.count.value() == answer.value()
-  }
-
-  claim every suggestion in result.suggestions {
     number_of_ways(suggestion.altered.problem) == answer.value()
   }
 
@@ -44,13 +40,13 @@ pub fn find_causes(solution: Solution, answer: Nat) -> Causes {
   }
 
   singles = Causes {
-    suggestions: suggest(solution, single_slips(), answer),
+    suggestions: suggest(solution, slip.singles, answer),
     miscounts: find_miscounts(solution, answer),
   }
 
   // The more slips are combined, the likelier a match is to be chance. So pairs are a last resort.
   if singles.count() > 0 { return singles }
-  Causes { suggestions: suggest(solution, slip_pairs(), answer), miscounts: [] }
+  Causes { suggestions: suggest(solution, slip.pairs, answer), miscounts: [] }
 }
 
 pub fn find_miscounts(solution: Solution, answer: Nat) -> List<Miscount> {
@@ -75,31 +71,22 @@ pub fn find_miscounts(solution: Solution, answer: Nat) -> List<Miscount> {
 
 // Every altered problem that `find_causes` may count. A wrong method's side problem is one of
 // these, or else is no larger than the stated problem.
+//
+// `suggest` counts each problem once, but this list has repeats. The warning adds up their sizes,
+// and its threshold was set with the repeats of singles and of pairs in order. A backward pair
+// often leads where one of those does, so it's listed only if its problem is new. Dropping more
+// repeats, or fewer, would change which checks get the warning.
 pub fn all_guesses(stated: Problem) -> List<Problem> {
-  var guesses =
-    (single_slips() + pairs_in_order()).filter_map(slips => slip.apply_all(stated, slips))
-  for slips in slip.backward_pairs {
-    if slip.apply_all(stated, slips) is some(guess) { guesses.push_unique(guess) }
+  var guesses = List<Problem>()
+  for slips in slip.singles + slip.pairs {
+    guess = slip.apply_all(stated, slips) else continue
+    if slip.is_backward(slips) { guesses.push_unique(guess) } else { guesses.push(guess) }
   }
 
   guesses.filter(guess => is_affordable(stated, guess))
 }
 
-fn single_slips() -> List<List<Slip>> { Slip.all.map(only => List.filled(1, only)) }
-
-fn slip_pairs() -> List<List<Slip>> { pairs_in_order() + slip.backward_pairs }
-
-fn pairs_in_order() -> List<List<Slip>> {
-  var pairs = List<List<Slip>>()
-  for index, first in Slip.all {
-    for second in Slip.all[index + 1..] {
-      if not slip.contradict(first, second) { pairs.push([first, second]) }
-    }
-  }
-
-  pairs
-}
-
+// Where several candidates lead to the same problem, only the first is tried and named.
 fn suggest(solution: Solution, candidates: [List<Slip>], answer: Nat) -> List<Suggestion> {
   claim every suggestion in result { suggestion.altered.count.value() == answer.value() }
   claim every suggestion in result {

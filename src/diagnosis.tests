@@ -45,7 +45,7 @@ test "two slips are suggested only if no single one will do" {
 
 test "a wrong method is a single cause, and replaces pairs" {
   stated = plain(4, :identical, 2, :distinct, 2, 2)
-  expect not suggest(solver.solve(stated), slip_pairs(), Nat.from_u64(2)).is_empty()
+  expect not suggest(solver.solve(stated), slip.pairs, Nat.from_u64(2)).is_empty()
 
   found = causes_of(stated, 2)
   expect found.suggestions.is_empty()

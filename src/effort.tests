@@ -38,6 +38,11 @@ test "many altered problems can be slow together, though each is quick" {
   )
 }
 
+test "a backward pair that repeats another version doesn't bring the warning forward" {
+  expect not is_slow_after_count("check 286 identical 12 distinct boxes box 1 at most 50 answer 7")
+  expect is_slow_after_count("check 287 identical 12 distinct boxes box 1 at most 50 answer 7")
+}
+
 fn is_warned_of(stated: Problem, task: Task) -> Bool {
   count_may_be_slow(stated) or task_may_be_slow(solver.solve(stated), task)
 }

@@ -3,8 +3,8 @@ import ./problem { Count, Kind, Limit, Problem, SpecialBox }
 
 pub type Topic = numbers | items | boxes | minimum | maximum | direction | scope
 
-// Slips are applied in this order. Boxes can become identical only once their limits are alike, so
-// that slip comes last.
+// Single slips are named in this order, and most pairs are applied in it. The slip about boxes is
+// late, since boxes can become identical only once their limits are alike.
 pub table Slip       | topic: Topic {
   item_kind          | :items
   no_minimum         | :minimum
@@ -23,9 +23,25 @@ pub table Slip       | topic: Topic {
   box_kind           | :boxes
 }
 
-// These pairs go against that order, since the first slip may be what makes the second possible.
-// Where the general limit can't be made any tighter, one box's own limit may still be.
-pub const backward_pairs: List<List<Slip>> = [
+pub const singles: List<List<Slip>> = Slip.all.map(only => List.filled(1, only))
+
+// Every pair that can be a cause, in the order that they're named.
+pub const pairs: List<List<Slip>> = pairs_in_order() + backward_pairs
+
+fn pairs_in_order() -> List<List<Slip>> {
+  var found = List<List<Slip>>()
+  for index, first in Slip.all {
+    for second in Slip.all[index + 1..] {
+      if not contradict(first, second) { found.push([first, second]) }
+    }
+  }
+
+  found
+}
+
+// These pairs go against the table's order, since the first slip may be what makes the second
+// possible. Where the general limit can't be made any tighter, one box's own limit may still be.
+const backward_pairs: List<List<Slip>> = [
   [:limit_on_every_box, :higher_minimum],
   [:limit_on_every_box, :lower_maximum],
   [:limit_on_every_box, :none_empty],
@@ -33,12 +49,18 @@ pub const backward_pairs: List<List<Slip>> = [
   [:box_kind, :limit_on_one_box],
 ]
 
-// Two slips can't make one cause if they're on one topic, or if the second would undo what the
-// first says of the boxes.
-pub table contradict(first: Slip, second: Slip) -> Bool {
-  _                           | :reversed_limits  => first.topic is :minimum | :maximum
-  :none_empty or :one_per_box | :limit_on_one_box => true
-  _                           | _                 => first.topic == second.topic
+pub fn is_backward(slips: List<Slip>) -> Bool { backward_pairs.has(slips) }
+
+// Whether two slips can't make one cause. They may be given in either order.
+fn contradict(one: Slip, other: Slip) -> Bool {
+  one.topic == other.topic or undoes(one, other) or undoes(other, one)
+}
+
+// Whether a slip would make untrue what the other one says of the boxes.
+table undoes(slip: Slip, other: Slip) -> Bool {
+  :reversed_limits  | _                           => other.topic is :minimum | :maximum
+  :limit_on_one_box | :none_empty or :one_per_box => true
+  _                 | _                           => false
 }
 
 // Returns none if one of the slips makes no sense for the problem, or would change nothing.
