@@ -52,13 +52,6 @@ pub fn power(base: Size, exponent: Size) -> Nat {
   Nat.from_u64(u64(base)).pow(exponent)
 }
 
-// Roughly what `power` takes from a Budget. Most of it goes on the last squaring, which multiplies
-// about 16 pairs of words in the time of one unit.
-pub fn work_for_power(base: Size, exponent: Size) -> i128 {
-  words = i128(exponent) * Nat.from_u64(u64(base)).bit_length() / 64
-  words * words / 16
-}
-
 proof fn powers_agree(base: Int, exponent: Int) {
   claim big.power(base, exponent) == ways.power(base, exponent)
 
@@ -75,17 +68,6 @@ pub fn choose(n: Size, k: Size) -> Nat {
 
   binomial
 }
-
-// Roughly what `choose` takes from a Budget.
-pub fn work_to_choose(n: Size, k: Size) -> i128 {
-  require k <= n
-
-  factors = min(k, n - k)
-  i128(factors) * most_words_in_choice(n, factors)
-}
-
-// "n choose k" is at most 2 to the power n, and each of its k factors fits in a word.
-pub fn most_words_in_choice(n: Size, k: Size) -> Size { min(n / 64, k) }
 
 // Turns "n choose k" into "n choose k + 1".
 pub fn next_binomial(binomial: Nat, n: Size, k: Size) -> Nat {

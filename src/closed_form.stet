@@ -2,7 +2,7 @@
 // types is in answer.stet.
 import big { Nat }
 import ./arithmetic
-import ./budget { Budget }
+import ./cost { Budget }
 import ./problem { Problem }
 import ./recurrence
 import ./ways { factorial, number_of_ways }
@@ -48,12 +48,18 @@ pub fn closed_form_for(problem: Problem) -> ClosedForm? {
 pub fn count_by_closed_form(problem: Problem, edit budget: Budget) -> Nat? {
   claim if result is some(count) { count.value() == number_of_ways(problem) }
 
-  if not budget.spend(work_for_one_step(problem)) { return none }
-
   match closed_form_for(problem) {
-    some(:power(base, exponent)) => arithmetic.power(base, exponent)
-    some(:stars_and_bars(places, bars)) => arithmetic.choose(places, bars)
+    some(:power(base, exponent)) => {
+      if not budget.spend(cost.work_for_power(base, exponent)) { return none }
+      arithmetic.power(base, exponent)
+    }
+    some(:stars_and_bars(places, bars)) => {
+      if not budget.spend(cost.work_to_choose(places, bars)) { return none }
+      arithmetic.choose(places, bars)
+    }
     else => {
+      if not budget.spend(cost.work_to_split(problem)) { return none }
+
       start = recurrence.starting_count(recurrence.rule_for(problem))
       branches = recurrence.branches(problem)
       var count = Nat.from_u64(start)
@@ -65,13 +71,5 @@ pub fn count_by_closed_form(problem: Problem, edit budget: Budget) -> Nat? {
 
       count
     }
-  }
-}
-
-fn work_for_one_step(problem: Problem) -> i128 {
-  match closed_form_for(problem) {
-    some(:power(base, exponent)) => arithmetic.work_for_power(base, exponent)
-    some(:stars_and_bars(places, bars)) => arithmetic.work_to_choose(places, bars)
-    else => recurrence.work_to_split(problem)
   }
 }

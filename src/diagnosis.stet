@@ -1,8 +1,7 @@
 // Looks for altered assumptions and wrong methods that reproduce a student's wrong answer.
 import big { Nat }
-import ./budget { Cost }
+import ./cost
 import ./problem { Problem }
-import ./recurrence
 import ./slip { Slip }
 import ./solver { Counted, Solution }
 import ./ways { number_of_ways }
@@ -60,10 +59,8 @@ pub fn find_miscounts(solution: Solution, answer: Nat) -> List<Miscount> {
   var found = List<Miscount>()
   for method in wrong_method.methods_for(stated) {
     counted = method.side_problem(stated) else stated
-    if not is_affordable(stated, counted) { continue }
-
-    allowed = allowed_cost(solution, counted)
-    if method.reproduce(solution, answer, allowed) is some(miscount) { found.push(miscount) }
+    allowance = cost.allowance_for(counted, stated, solution.cost) else continue
+    if method.reproduce(solution, answer, allowance) is some(miscount) { found.push(miscount) }
   }
 
   found
@@ -83,7 +80,7 @@ pub fn all_guesses(stated: Problem) -> List<Problem> {
     if slip.is_backward(slips) { guesses.push_unique(guess) } else { guesses.push(guess) }
   }
 
-  guesses.filter(guess => is_affordable(stated, guess))
+  guesses.filter(guess => not cost.is_skipped(guess, stated))
 }
 
 // Where several candidates lead to the same problem, only the first is tried and named.
@@ -101,43 +98,15 @@ fn suggest(solution: Solution, candidates: [List<Slip>], answer: Nat) -> List<Su
     invariant every suggestion in found { tried.has(suggestion.altered.problem) }
 
     guess = slip.apply_all(stated, slips) else continue
-    if not is_affordable(stated, guess) { continue }
+    allowance = cost.allowance_for(guess, stated, solution.cost) else continue
     if tried.any(earlier => earlier.is_same_as(guess)) { continue }
 
     tried.push(guess)
-    altered = solver.solve_up_to(guess, answer, allowed_cost(solution, guess)) else continue
+    altered = solver.solve_up_to(guess, answer, allowance) else continue
     if altered.count.compare(answer) == 0 {
       found.push(Suggestion { slips, altered: altered.without_working() })
     }
   }
 
   found
-}
-
-// An altered problem within both of these is always counted.
-const many_items = 1_000
-const many_steps = 2_000_000
-
-// Three keys in four billion hash buckets are counted at once. With identical keys, or with the two
-// numbers swapped, the count would run out of memory before any cause was spoken.
-fn is_affordable(stated: Problem, guess: Problem) -> Bool {
-  guess.items <= max(stated.items, many_items)
-    and recurrence.estimated_steps(guess) <= max(recurrence.estimated_steps(stated), many_steps)
-}
-
-// About what `many_steps` simple steps take, which is two seconds and 700 megabytes.
-const large_cost = Cost { work: 250_000_000, memory: 90_000_000 }
-
-// Estimates can't tell that 5,000 items in 5,000 boxes take 2 steps with a minimum, or that one
-// step may take a minute. So a guess with many items is held to what the stated problem really
-// cost.
-fn allowed_cost(solution: Solution, guess: Problem) -> Cost? {
-  if guess.items <= many_items { return none }
-
-  // One that seems to have too many steps gets a brief try, since its limits may leave only a few.
-  divisor = if recurrence.estimated_steps(guess) > many_steps { 10 } else { 1 }
-  Cost {
-    work: max(2 * solution.cost.work, large_cost.work / divisor),
-    memory: max(2 * solution.cost.memory, large_cost.memory / divisor),
-  }
 }

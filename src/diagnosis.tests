@@ -181,8 +181,3 @@ test "one box's limit can be spread and then tightened, where the general limit 
     .with_limits(problem.Limit { least: 2, most: 2 }, [special_box(0, 2, 6)])
   expect suggests(stated, 12, [:limit_on_every_box, :lower_maximum])
 }
-
-test "a guess of up to 1,000 items is never given up on" (guess: Problem, items: FewItems) {
-  quickest = solver.solve(plain(0, :distinct, 1, :distinct))
-  expect allowed_cost(quickest, Problem { ..guess, items }) is none
-}

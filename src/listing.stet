@@ -51,7 +51,7 @@ pub fn list(solution: Solution, wanted: Count) -> Listing {
 }
 
 // Roughly how much work `list` does. It's a float, since it can outgrow 128 bits.
-pub fn estimated_steps(solution: Solution, wanted: Count) -> F64 {
+pub fn estimated_size(solution: Solution, wanted: Count) -> F64 {
   case_count = count_up_to(solution, wanted + 1)
   narrow = within_reach(solution.problem, case_count)
   per_box = 5 + if narrow.item_kind == :distinct { narrow.items } else { 0 }

@@ -7,7 +7,6 @@ import tasks
 import ./answer_speech
 import ./diagnosis
 import ./diagnosis_speech
-import ./effort
 import ./explanation
 import ./listing
 import ./listing_speech
@@ -15,6 +14,7 @@ import ./problem { Problem }
 import ./request { Task }
 import ./solver
 import ./speech
+import ./warning
 import ./ways { number_of_ways }
 
 const wrong_answer: u8 = 1
@@ -100,11 +100,11 @@ fn work(problem: Problem, task: Task) -> u8 {
   }
 
   say(speech.statement(problem))
-  is_slow_to_count = effort.count_may_be_slow(problem)
+  is_slow_to_count = warning.count_may_be_slow(problem)
   if is_slow_to_count { warn() }
 
   solution = solver.solve(problem)
-  if not is_slow_to_count and effort.task_may_be_slow(solution, task) { warn() }
+  if not is_slow_to_count and warning.task_may_be_slow(solution, task) { warn() }
 
   match task {
     :explain(detail) => explanation.explain(solution, detail, lines => say(lines))

@@ -1,7 +1,7 @@
 // Chooses the recurrence for a problem, and splits the problem into smaller ones by it. The count
 // and the explanation both come from this one split, so they can't drift apart.
 import big { Nat }
-import ./arithmetic { most_words_in_choice, next_binomial }
+import ./arithmetic { next_binomial }
 import ./problem { Count, Limit, Problem, SpecialBox }
 import ./ways { Span, boxes_of, number_of_ways, span_of, spans }
 
@@ -68,35 +68,6 @@ pub fn rule_for(problem: Problem) -> Rule {
     (:identical, :identical) => :partition
   }
 }
-
-// Roughly how many smaller problems have to be counted.
-pub fn estimated_steps(problem: Problem) -> i128 {
-  item_counts = i128(problem.items) + 1  // A smaller problem may have no items.
-  match rule_for(problem) {
-    :impossible | :no_items | :one_box => 1
-    :product | :falling_factorial => item_counts
-    _ if problem.box_kind == :identical => item_counts * min(problem.boxes, problem.items)
-    else => item_counts * problem.boxes
-  }
-}
-
-// Roughly what `branches` takes from a Budget. It has to be known beforehand, since the choices of
-// half a million items take a minute in just one step.
-pub fn work_to_split(problem: Problem) -> i128 {
-  rule = rule_for(problem)
-  sizes = (problem.special.last()?.limit else problem.usual).most_of(problem.items) + 1
-  possibilities = match rule {
-    :choose_size | :choose_contents | :companions => sizes
-    :boxes_used => min(problem.boxes, problem.items)
-    else => 2
-  }
-
-  has_choices = rule is :choose_contents | :companions
-  words = if has_choices { most_words_in_choice(problem.items, sizes) } else { 0 }
-  i128(possibilities) * (words_in_a_branch + words)
-}
-
-const words_in_a_branch = 16
 
 // The count that a recurrence starts from. A rule with branches adds theirs to this.
 pub table starting_count(rule: Rule) -> u64 {

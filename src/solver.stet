@@ -1,6 +1,6 @@
 // Counts the ways for a problem, by first counting each smaller problem that it depends on.
 import big { Nat }
-import ./budget { Budget, Cost }
+import ./cost { Allowance, Budget, Cost }
 import ./problem { Problem }
 import ./recurrence { Branch, Rule, is_later_seating, is_seating }
 import ./ways { number_of_ways }
@@ -65,18 +65,20 @@ fn work_step(problem: Problem, take branches: List<Branch>, counts: Map<Problem,
   Step { problem, rule, branches: worked, count }
 }
 
-const words_in_an_entry = 24  // Of `counts`, as measured with small numbers.
-
 // Returns none as soon as the count is known to be above the ceiling. No problem has fewer ways
 // than one that it depends on, so that is often long before the end. It also returns none if it
 // would cost more than is allowed.
-pub fn solve_up_to(problem: Problem, ceiling: Nat?, allowed: Cost? = none) -> Solution? {
+pub fn solve_up_to(
+  problem: Problem,
+  ceiling: Nat?,
+  allowance: Allowance = :unlimited,
+) -> Solution? {
   claim if result is some(solution) { solution.problem == problem }
   claim if result is some(solution) and is_seating(problem) {
     solution.counts.size <= problem.items + 1
   }
 
-  var budget = Budget(allowed)
+  var budget = Budget(allowance)
 
   // This keeps its own stack, since a chain of smaller problems can be a million long.
   var counts = Map<Problem, Nat>(), waiting: List<Problem> = [problem]
@@ -88,16 +90,16 @@ pub fn solve_up_to(problem: Problem, ceiling: Nat?, allowed: Cost? = none) -> So
     }
 
     if counts.has(next) { continue }
-    if not budget.spend(recurrence.work_to_split(next)) { return none }
+    if not budget.spend(cost.work_to_split(next)) { return none }
 
     branches = recurrence.branches(next)
     unknown = branches.map(branch => branch.rest).filter(rest => not counts.has(rest))
     if unknown.is_empty() {
-      numbers = branches.size + 1
+      branch_count = branches.size
       count = work_step(next, branches, counts).count
-      if not budget.spend(i128(numbers) * count.limbs.size) { return none }
+      if not budget.spend(cost.work_to_add_up(branch_count, count)) { return none }
       if ceiling is some(highest) and count.compare(highest) > 0 { return none }
-      budget.keep(words_in_an_entry + count.limbs.size)
+      budget.keep(count)
       counts[next] = count
     } else {
       waiting.push(next)

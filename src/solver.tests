@@ -60,14 +60,14 @@ test "a ceiling stops the work exactly when the count is above it" {
 test "a budget stops the work exactly when the count takes more" {
   for small in model.small_problems(4, 3) {
     solution = solve(small)
-    cost = solution.cost
-    expect solve_up_to(small, none, cost)?.count == solution.count
-    expect solve_up_to(small, none, Cost { ..cost, work: cost.work - 1 }) is none
-    expect solve_up_to(small, none, Cost { ..cost, memory: cost.memory - 1 }) is none
+    spent = solution.cost
+    expect solve_up_to(small, none, :up_to(spent))?.count == solution.count
+    expect solve_up_to(small, none, :up_to(Cost { ..spent, work: spent.work - 1 })) is none
+    expect solve_up_to(small, none, :up_to(Cost { ..spent, memory: spent.memory - 1 })) is none
   }
 }
 
 test "a step that would overrun the budget is never begun" {
   halves = plain(1_000_000, :distinct, 2, each(problem.Kind.all), 500_000, 500_000)
-  expect solve_up_to(halves, none, Cost { work: 1 << 30, memory: 1 << 30 }) is none
+  expect solve_up_to(halves, none, :up_to(Cost { work: 1 << 30, memory: 1 << 30 })) is none
 }

@@ -1,7 +1,7 @@
 // The classic ways to miscount a problem that was read rightly.
 import big { Nat }
 import ./arithmetic { Calculation, factorial_up_to }
-import ./budget { Budget, Cost }
+import ./cost { Allowance, Budget }
 import ./closed_form { count_by_closed_form }
 import ./problem { Count, Limit, Problem, SpecialBox }
 import ./solver { Solution }
@@ -112,29 +112,39 @@ pub fn WrongMethod.side_problem(self, stated: Problem) -> Problem? {
 
 // Returns none unless the method gives exactly this answer, and its counts cost no more than is
 // allowed.
-pub fn WrongMethod.reproduce(self, solution: Solution, answer: Nat, allowed: Cost?) -> Miscount? {
+pub fn WrongMethod.reproduce(
+  self,
+  solution: Solution,
+  answer: Nat,
+  allowance: Allowance,
+) -> Miscount? {
   proved require @applies_to(solution.problem)
   claim if result is some(miscount) {
     miscount.problem == solution.problem and miscount.outcome == answer
   }
 
-  calculation = try @work_toward(solution, answer, allowed)
+  calculation = try @work_toward(solution, answer, allowance)
   if not calculation.gives(answer) { return none }
   Miscount { method: self, problem: solution.problem, calculation, outcome: answer }
 }
 
 // Gives up as soon as one of the method's numbers is too large to lead to the answer.
-fn WrongMethod.work_toward(self, solution: Solution, answer: Nat, allowed: Cost?) -> Calculation? {
+fn WrongMethod.work_toward(
+  self,
+  solution: Solution,
+  answer: Nat,
+  allowance: Allowance,
+) -> Calculation? {
   proved require @applies_to(solution.problem)
   claim if result is some(calculation) { is_working(self, solution.problem, calculation) }
 
-  var budget = Budget(allowed)
+  var budget = Budget(allowance)
   stated = solution.problem
   spare = stated.items - Int(stated.needed())
   match self {
     :minimums_first => {
       // Choose the items for all the minimums together, and then share those out.
-      sharings = try @side_count(stated, answer, allowed)
+      sharings = try @side_count(stated, answer, allowance)
       fillings = arithmetic.choose(stated.items, stated.items - spare).mul(sharings)
       rest = Problem { ..stated.without_limits(), items: spare }
       :times(fillings, try count_by_closed_form(rest, edit budget))
@@ -146,8 +156,8 @@ fn WrongMethod.work_toward(self, solution: Solution, answer: Nat, allowed: Cost?
     :breaking_ways => {
       total = match stated.box_kind {
         :distinct => try count_by_closed_form(stated.without_limits(), edit budget)
-        :identical if could_be_breaking_ways(stated, answer, allowed) =>
-          try @side_count(stated, answer.add(solution.count), allowed)
+        :identical if could_be_breaking_ways(stated, answer, allowance) =>
+          try @side_count(stated, answer.add(solution.count), allowance)
         :identical => return none
       }
 
@@ -156,34 +166,34 @@ fn WrongMethod.work_toward(self, solution: Solution, answer: Nat, allowed: Cost?
     :bar_for_each_box => :choose(spare + stated.boxes, stated.boxes)
     :order_inside_boxes => {
       orders = try factorial_up_to(stated.items, answer)
-      :times(orders, try @side_count(stated, answer, allowed))
+      :times(orders, try @side_count(stated, answer, allowance))
     }
     :times_box_orders => {
       orders = try factorial_up_to(stated.boxes, answer)
-      :times(try @side_count(stated, answer, allowed), orders)
+      :times(try @side_count(stated, answer, allowance), orders)
     }
     :over_box_orders => {
       // The count that is divided can't be above this one, which is quick.
       loosest = Problem { ..stated.without_limits(), box_kind: :distinct }
       most = try count_by_closed_form(loosest, edit budget)
       orders = try factorial_up_to(stated.boxes, most)
-      :divided_by(try @side_count(stated, answer.mul(orders), allowed), orders)
+      :divided_by(try @side_count(stated, answer.mul(orders), allowance), orders)
     }
   }
 }
 
-fn WrongMethod.side_count(self, stated: Problem, ceiling: Nat, allowed: Cost?) -> Nat? {
+fn WrongMethod.side_count(self, stated: Problem, ceiling: Nat, allowance: Allowance) -> Nat? {
   side = @side_problem(stated) else panic("the method has a side problem")
-  solver.solve_up_to(side, ceiling, allowed)?.count
+  solver.solve_up_to(side, ceiling, allowance)?.count
 }
 
 // The total for identical boxes can need far more memory than the stated problem. So first count
 // just the ways in which one box has the smallest size that breaks the limit, up to the answer.
-fn could_be_breaking_ways(stated: Problem, answer: Nat, allowed: Cost?) -> Bool {
+fn could_be_breaking_ways(stated: Problem, answer: Nat, allowance: Allowance) -> Bool {
   size = if stated.usual.least > 0 { 0 } else { stated.usual.most_of(stated.items) + 1 }
   items = Count.of(stated.items - size) else return false
   others = Problem { ..stated.without_limits(), items, boxes: stated.boxes - 1 }
-  solver.solve_up_to(others, answer, allowed) is not none
+  solver.solve_up_to(others, answer, allowance) is not none
 }
 
 // There may be billions of usual boxes, so one of them stands for all.
