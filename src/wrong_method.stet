@@ -98,7 +98,8 @@ pub fn WrongMethod.applies_to(self, stated: Problem) -> Bool {
   }
 }
 
-// The other problem that the method needs to have counted step by step, if there is one.
+// The largest other problem that the method counts step by step, if there is one. The search goes
+// by this to decide what the method may spend.
 pub fn WrongMethod.side_problem(self, stated: Problem) -> Problem? {
   match self {
     :minimums_first => Problem { ..stated, items: Int(stated.needed()) }
@@ -138,62 +139,107 @@ fn WrongMethod.work_toward(
   proved require @applies_to(solution.problem)
   claim if result is some(calculation) { is_working(self, solution.problem, calculation) }
 
-  var budget = Budget(allowance)
   stated = solution.problem
-  spare = stated.items - Int(stated.needed())
   match self {
-    :minimums_first => {
-      // Choose the items for all the minimums together, and then share those out.
-      sharings = try @side_count(stated, answer, allowance)
-      fillings = arithmetic.choose(stated.items, stated.items - spare).mul(sharings)
-      rest = Problem { ..stated.without_limits(), items: spare }
-      :times(fillings, try count_by_closed_form(rest, edit budget))
-    }
-    :nothing_added_back => {
-      total = try count_by_closed_form(stated.without_limits(), edit budget)
-      :minus(total, try count_breaks_box_by_box(stated, total, edit budget))
-    }
-    :breaking_ways => {
-      total = match stated.box_kind {
-        :distinct => try count_by_closed_form(stated.without_limits(), edit budget)
-        :identical if could_be_breaking_ways(stated, answer, allowance) =>
-          try @side_count(stated, answer.add(solution.count), allowance)
-        :identical => return none
-      }
-
-      :minus(total, solution.count)
-    }
-    :bar_for_each_box => :choose(spare + stated.boxes, stated.boxes)
-    :order_inside_boxes => {
-      orders = try factorial_up_to(stated.items, answer)
-      :times(orders, try @side_count(stated, answer, allowance))
-    }
-    :times_box_orders => {
-      orders = try factorial_up_to(stated.boxes, answer)
-      :times(try @side_count(stated, answer, allowance), orders)
-    }
-    :over_box_orders => {
-      // The count that is divided can't be above this one, which is quick.
-      loosest = Problem { ..stated.without_limits(), box_kind: :distinct }
-      most = try count_by_closed_form(loosest, edit budget)
-      orders = try factorial_up_to(stated.boxes, most)
-      :divided_by(try @side_count(stated, answer.mul(orders), allowance), orders)
-    }
+    :minimums_first => fill_minimums_first(stated, answer, allowance)
+    :nothing_added_back => add_nothing_back(stated, allowance)
+    :breaking_ways => count_breaking_ways(solution, answer, allowance)
+    :bar_for_each_box => :choose(spare_items(stated) + stated.boxes, stated.boxes)
+    :order_inside_boxes => count_order_inside_boxes(stated, answer, allowance)
+    :times_box_orders => multiply_by_box_orders(stated, answer, allowance)
+    :over_box_orders => divide_by_box_orders(stated, answer, allowance)
   }
 }
 
-fn WrongMethod.side_count(self, stated: Problem, ceiling: Nat, allowance: Allowance) -> Nat? {
-  side = @side_problem(stated) else panic("the method has a side problem")
+fn fill_minimums_first(stated: Problem, answer: Nat, allowance: Allowance) -> Calculation? {
+  proved require WrongMethod.minimums_first.applies_to(stated)
+  claim if result is some(calculation) { is_working(:minimums_first, stated, calculation) }
+
+  // Choose the items for all the minimums together, and then share those out.
+  spare = spare_items(stated)
+  sharings = try side_count(:minimums_first, stated, answer, allowance)
+  fillings = arithmetic.choose(stated.items, stated.items - spare).mul(sharings)
+  :times(fillings, try count_without_limits(Problem { ..stated, items: spare }, allowance))
+}
+
+fn add_nothing_back(stated: Problem, allowance: Allowance) -> Calculation? {
+  proved require WrongMethod.nothing_added_back.applies_to(stated)
+  claim if result is some(calculation) { is_working(:nothing_added_back, stated, calculation) }
+
+  // There is a count for each special box, so these share one budget.
+  var budget = Budget(allowance)
+  total = try count_by_closed_form(stated.without_limits(), edit budget)
+  :minus(total, try count_breaks_box_by_box(stated, total, edit budget))
+}
+
+fn count_breaking_ways(solution: Solution, answer: Nat, allowance: Allowance) -> Calculation? {
+  proved require WrongMethod.breaking_ways.applies_to(solution.problem)
+  claim if result is some(calculation) { is_working(:breaking_ways, solution.problem, calculation) }
+
+  total = try match solution.problem.box_kind {
+    :distinct => count_without_limits(solution.problem, allowance)
+    :identical => total_for_identical_boxes(solution, answer, allowance)
+  }
+
+  :minus(total, solution.count)
+}
+
+// This has no closed form, and can need far more memory than the stated problem. So first count
+// just the ways in which one box has the smallest size that breaks the limit. That is the side
+// problem with one box fewer, and if it alone has more ways than the answer, the method can't fit.
+fn total_for_identical_boxes(solution: Solution, answer: Nat, allowance: Allowance) -> Nat? {
+  proved require solution.problem.box_kind == :identical, solution.problem.boxes > 0
+  claim if result is some(total) { total.value() == number_of_ways(unlimited(solution.problem)) }
+
+  stated = solution.problem
+  size = if stated.usual.least > 0 { 0 } else { stated.usual.most_of(stated.items) + 1 }
+  items = try Count.of(stated.items - size)
+  others = Problem { ..stated.without_limits(), items, boxes: stated.boxes - 1 }
+  if solver.solve_up_to(others, answer, allowance) is none { return none }
+
+  side_count(:breaking_ways, stated, answer.add(solution.count), allowance)
+}
+
+fn count_order_inside_boxes(stated: Problem, answer: Nat, allowance: Allowance) -> Calculation? {
+  proved require WrongMethod.order_inside_boxes.applies_to(stated)
+  claim if result is some(calculation) { is_working(:order_inside_boxes, stated, calculation) }
+
+  orders = try factorial_up_to(stated.items, answer)
+  :times(orders, try side_count(:order_inside_boxes, stated, answer, allowance))
+}
+
+fn multiply_by_box_orders(stated: Problem, answer: Nat, allowance: Allowance) -> Calculation? {
+  proved require WrongMethod.times_box_orders.applies_to(stated)
+  claim if result is some(calculation) { is_working(:times_box_orders, stated, calculation) }
+
+  orders = try factorial_up_to(stated.boxes, answer)
+  :times(try side_count(:times_box_orders, stated, answer, allowance), orders)
+}
+
+fn divide_by_box_orders(stated: Problem, answer: Nat, allowance: Allowance) -> Calculation? {
+  proved require WrongMethod.over_box_orders.applies_to(stated)
+  claim if result is some(calculation) { is_working(:over_box_orders, stated, calculation) }
+
+  // The count that is divided can't be above this one, which is quick.
+  most = try count_without_limits(Problem { ..stated, box_kind: :distinct }, allowance)
+  orders = try factorial_up_to(stated.boxes, most)
+  :divided_by(try side_count(:over_box_orders, stated, answer.mul(orders), allowance), orders)
+}
+
+// The items that are left once every box has its minimum.
+fn spare_items(stated: Problem) -> Int { stated.items - Int(stated.needed()) }
+
+fn side_count(method: WrongMethod, stated: Problem, ceiling: Nat, allowance: Allowance) -> Nat? {
+  side = method.side_problem(stated) else panic("the method has a side problem")
   solver.solve_up_to(side, ceiling, allowance)?.count
 }
 
-// The total for identical boxes can need far more memory than the stated problem. So first count
-// just the ways in which one box has the smallest size that breaks the limit, up to the answer.
-fn could_be_breaking_ways(stated: Problem, answer: Nat, allowance: Allowance) -> Bool {
-  size = if stated.usual.least > 0 { 0 } else { stated.usual.most_of(stated.items) + 1 }
-  items = Count.of(stated.items - size) else return false
-  others = Problem { ..stated.without_limits(), items, boxes: stated.boxes - 1 }
-  solver.solve_up_to(others, answer, allowance) is not none
+// It's only quick for distinct boxes.
+fn count_without_limits(problem: Problem, allowance: Allowance) -> Nat? {
+  claim if result is some(count) { count.value() == number_of_ways(unlimited(problem)) }
+
+  var budget = Budget(allowance)
+  count_by_closed_form(problem.without_limits(), edit budget)
 }
 
 // There may be billions of usual boxes, so one of them stands for all.
