@@ -1,19 +1,6 @@
 import ./listener { value }
-import ./model { plain }
-
-fn heard(problem: Problem, detail: Detail) -> List<Text> {
-  var lines = List<Text>()
-  explain(solver.solve(problem), detail, more => lines.extend(more))
-  lines
-}
-
-fn binomial(n: Int, k: Int) -> Int {
-  if k == 0 { 1 } else { binomial(n - 1, k - 1) * n / k }
-}
-
-fn factorial(n: Int) -> Int {
-  if n == 0 { 1 } else { n * factorial(n - 1) }
-}
+import ./model { factorial, plain }
+import ./transcript { explanation_of }
 
 // Redoes each sum that is spoken, as a student would.
 fn expect_sound_arithmetic(lines: [Text]) {
@@ -23,9 +10,10 @@ fn expect_sound_arithmetic(lines: [Text]) {
       match sentence.words().list() {
         [a, "plus", b, "is", c] => expect value(a) + value(b) == value(c)
         [a, "times", b, "is", c] => expect value(a) * value(b) == value(c)
-        [.., n, "choose", k, "which", "is", c] => expect binomial(value(n), value(k)) == value(c)
+        [.., n, "choose", k, "which", "is", c] =>
+          expect model.choose(value(n), value(k)) == value(c)
         ["This", "step", "gives", count, _] => step_count = value(count)
-        [.., n, "choose", k] => expect binomial(value(n), value(k)) == step_count
+        [.., n, "choose", k] => expect model.choose(value(n), value(k)) == step_count
         [.., base, "to", "the", "power", n] => expect value(base).pow(value(n)) == step_count
         [.., above, "factorial", "divided", "by", below, "factorial"] =>
           expect factorial(value(above)) == step_count * factorial(value(below))
@@ -68,18 +56,20 @@ fn expect_readable_in_order(lines: [Text]) {
 test "every small explanation is speakable, and its arithmetic is right" {
   detail = each(Detail.all)
   for small in model.small_problems(5, 3) {
-    lines = heard(small, detail)
+    lines = explanation_of(small, detail)
     listener.expect_speakable(lines)
     expect_sound_arithmetic(lines)
   }
 }
 
 test "the full working never uses a count before it has been worked out" {
-  for small in model.small_problems(5, 4) { expect_readable_in_order(heard(small, :every_step)) }
+  for small in model.small_problems(5, 4) {
+    expect_readable_in_order(explanation_of(small, :every_step))
+  }
 }
 
 test "a Stirling number, word for word" {
-  expect heard(plain(4, :distinct, 2, :identical, least: 1), :main_step).join("\n") == """
+  expect explanation_of(plain(4, :distinct, 2, :identical, least: 1), :main_step).join("\n") == """
     The answer is 7 ways.
     Here is the method.
     With no box empty, use the recurrence for Stirling numbers of the second kind.
@@ -111,16 +101,16 @@ test "a Stirling number, word for word" {
 
 test "the main step sums up a long run of possibilities, and the full working doesn't" {
   wide = plain(12, :distinct, 2, :distinct, least: 2)
-  lines = heard(wide, :main_step)
+  lines = explanation_of(wide, :main_step)
   listener.expect_speakable(lines)
   expect_sound_arithmetic(lines)
   expect lines.has("The other 4 possibilities follow the same pattern.")
   expect lines.has("Add to the total so far. 2,497 plus 1,573 is 4,070.")
-  expect heard(wide, :every_step).has("Possibility 9.")
+  expect explanation_of(wide, :every_step).has("Possibility 9.")
 }
 
 test "after the minimums are set aside, the recurrence is still explained" {
-  expect heard(plain(7, :identical, 3, :distinct, least: 1), :main_step)
+  expect explanation_of(plain(7, :identical, 3, :distinct, least: 1), :main_step)
     .has("By the stars and bars formula, that is 6 choose 2.")
 }
 
@@ -128,28 +118,30 @@ test "the main step of a falling factorial has a formula for the answer, and the
   for boxes in 2..=12 {
     for items in 1..=boxes {
       seating = plain(items, :distinct, boxes, :distinct, most: 1)
-      lines = heard(seating, :main_step)
+      lines = explanation_of(seating, :main_step)
       expect_sound_arithmetic(lines)
       expect lines[lines.size - 2].starts_with("As a formula, that is {boxes} factorial")
-      expect not heard(seating, :every_step).any(line => line.contains("formula"))
+      expect not explanation_of(seating, :every_step).any(line => line.contains("formula"))
     }
   }
 }
 
 test "an impossible problem says why" {
-  expect heard(plain(5, :distinct, 3, :distinct, least: 2), :main_step)
+  expect explanation_of(plain(5, :distinct, 3, :distinct, least: 2), :main_step)
     .has("There are too few items, because the minimums add up to 6.")
-  expect heard(plain(7, :identical, 3, :identical, most: 2), :main_step)
+  expect explanation_of(plain(7, :identical, 3, :identical, most: 2), :main_step)
     .has("There are too many items, because there is room for only 6.")
 }
 
 test "a step says so when the limits leave it one possibility" {
-  expect heard(plain(2, :distinct, 2, :identical, least: 1), :main_step)
+  expect explanation_of(plain(2, :distinct, 2, :identical, least: 1), :main_step)
     .has("There is only one possibility.")
 }
 
 test "limits aren't said to differ once only one box is left" {
   special = [model.special_box(0, most: 2), model.special_box(1, most: 1)]
-  expect heard(plain(2, :identical, 2, :distinct).with_limits(Limit {}, special), :main_step)
-    .has("That leaves 2 items in 1 box, with at most 2 items per box.")
+  expect explanation_of(
+    plain(2, :identical, 2, :distinct).with_limits(Limit {}, special),
+    :main_step,
+  ).has("That leaves 2 items in 1 box, with at most 2 items per box.")
 }

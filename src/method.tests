@@ -1,18 +1,16 @@
-import ./explanation
 import ./model { plain, special_box }
 import ./problem { Limit }
-import ./solver
+import ./transcript { explanation_of }
 
 // What is heard under "Here is the method", and the whole working that follows it.
-fn heard(stated: Problem) -> (List<Text>, List<Text>) {
-  var lines = List<Text>()
-  explanation.explain(solver.solve(stated), :every_step, more => lines.extend(more))
+fn method_and_working(stated: Problem) -> (List<Text>, List<Text>) {
+  lines = explanation_of(stated, :every_step)
   start = lines.find("Here is the method.") else panic("there is always a method")
   end = lines.find_where(line => line.starts_with("The working has")) else panic("it has steps")
   (copy lines[start + 1..end], copy lines[end..])
 }
 
-fn method_for(stated: Problem) -> Text { heard(stated).0.join("\n") }
+fn method_for(stated: Problem) -> Text { method_and_working(stated).0.join("\n") }
 
 fn mentions(lines: [Text], phrase: Str) -> Bool {
   lines.any(line => line.lower_ascii().contains(phrase))
@@ -44,12 +42,14 @@ fn can_open(stated: Problem, sentence: Str) -> Bool {
 }
 
 test "a method opens with a sentence about the stated problem" {
-  expect model.small_requests(5, 4).filter(small => not can_open(small, heard(small).0[0])) == []
+  expect model.small_requests(5, 4)
+      .filter(small => not can_open(small, method_and_working(small).0[0]))
+    == []
 }
 
 test "a method speaks of a minimum or a maximum only if the problem has one" {
   for small in model.small_requests(5, 4) {
-    method = heard(small).0
+    method = method_and_working(small).0
     limits = model.limits_by_box(small)
     if mentions(method, "minimum") { expect limits.any(limit => limit.least > 0) }
     if mentions(method, "maximum") { expect limits.any(limit => limit.most is not none) }
@@ -68,7 +68,7 @@ test "the working does nothing that the method hasn't introduced" {
   ]
 
   for small in model.small_requests(5, 4) {
-    (method, working) = heard(small)
+    (method, working) = method_and_working(small)
     for (done, introduced) in introductions {
       if mentions(working, done) { expect mentions(method, introduced) }
     }
@@ -129,7 +129,7 @@ test "the method for onto functions, word for word" {
 
 test "the falling factorial is named just when distinct items fit distinct boxes, at most 1 in each" {
   for small in model.small_requests(5, 4).filter(each => each.special.is_empty()) {
-    expect mentions(heard(small).0, "falling factorial")
+    expect mentions(method_and_working(small).0, "falling factorial")
       == (small == plain(small.items, :distinct, small.boxes, :distinct, most: 1)
         and small.boxes > 1
         and 1 <= small.items <= small.boxes)
@@ -172,7 +172,7 @@ test "a limited box is filled before Pascal's recurrence takes over" {
 }
 
 test "the boxes in use are chosen before Stirling's recurrence takes over" {
-  expect heard(plain(4, :distinct, 2, :identical)).0[..5] == [
+  expect method_and_working(plain(4, :distinct, 2, :identical)).0[..5] == [
     "The boxes are identical, so it does not matter which ones stay empty.",
     "Try each number of boxes that could be in use.",
     "For each number, count the ways with none of those boxes empty.",

@@ -99,6 +99,14 @@ pub fn requests_with_one_special_box() -> List<Problem> {
   problems
 }
 
+pub fn factorial(n: Int) -> Int {
+  if n == 0 { 1 } else { n * factorial(n - 1) }
+}
+
+pub fn choose(n: Int, k: Int) -> Int {
+  if k > n { 0 } else { factorial(n) / factorial(k) / factorial(n - k) }
+}
+
 // The items in each box.
 pub type Picture = List<List<Int>>
 

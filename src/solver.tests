@@ -1,27 +1,27 @@
 import ./model { plain, special_box }
 
-fn count_of(problem: Problem) -> Text { solve(problem).count.decimal() }
+fn solved(problem: Problem) -> Text { solve(problem).count.decimal() }
 
 test "every small count matches trying every item in every box" {
   for small in model.small_problems(6, 4) {
-    expect (small, count_of(small)) == (small, "{model.all_ways(small).size}")
+    expect (small, solved(small)) == (small, "{model.all_ways(small).size}")
   }
 }
 
 test "larger counts match published values" {
-  expect count_of(plain(100, :distinct, 2, :distinct)) == "1267650600228229401496703205376"
-  expect count_of(plain(10, :distinct, 5, :distinct, least: 1)) == "5103000"
-  expect count_of(plain(10, :distinct, 5, :identical, least: 1)) == "42525"
+  expect solved(plain(100, :distinct, 2, :distinct)) == "1267650600228229401496703205376"
+  expect solved(plain(10, :distinct, 5, :distinct, least: 1)) == "5103000"
+  expect solved(plain(10, :distinct, 5, :identical, least: 1)) == "42525"
 
   // Bridge deals, 100 choose 50, and three dice that total 10.
-  expect count_of(plain(52, :distinct, 4, :distinct, 13, 13)) == "53644737765488792839237440000"
-  expect count_of(plain(50, :identical, 51, :distinct)) == "100891344545564193334812497256"
-  expect count_of(plain(10, :identical, 3, :distinct, 1, 6)) == "27"
+  expect solved(plain(52, :distinct, 4, :distinct, 13, 13)) == "53644737765488792839237440000"
+  expect solved(plain(50, :identical, 51, :distinct)) == "100891344545564193334812497256"
+  expect solved(plain(10, :identical, 3, :distinct, 1, 6)) == "27"
 
   // A Bell number, pairings of 20 people, and partitions of 200.
-  expect count_of(plain(25, :distinct, 25, :identical)) == "4638590332229999353"
-  expect count_of(plain(20, :distinct, 10, :identical, 2, 2)) == "654729075"
-  expect count_of(plain(200, :identical, 200, :identical)) == "3972999029388"
+  expect solved(plain(25, :distinct, 25, :identical)) == "4638590332229999353"
+  expect solved(plain(20, :distinct, 10, :identical, 2, 2)) == "654729075"
+  expect solved(plain(200, :identical, 200, :identical)) == "3972999029388"
 }
 
 test "each kind of problem gets its textbook recurrence" {
@@ -39,12 +39,12 @@ test "each kind of problem gets its textbook recurrence" {
 }
 
 test "a long chain of smaller problems doesn't overflow the stack" {
-  expect count_of(plain(100_000, :identical, 2, :distinct)) == "100001"
+  expect solved(plain(100_000, :identical, 2, :distinct)) == "100001"
 }
 
 test "identical boxes that must stay empty cost nothing" {
-  expect count_of(plain(5, :identical, 1 << 48, :identical)) == "7"
-  expect count_of(plain(5, :distinct, 1 << 48, :identical)) == "52"
+  expect solved(plain(5, :identical, 1 << 48, :identical)) == "7"
+  expect solved(plain(5, :distinct, 1 << 48, :identical)) == "52"
 }
 
 test "a ceiling stops the work exactly when the count is above it" {

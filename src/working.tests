@@ -3,7 +3,7 @@ import ./explanation { Detail }
 import ./listener { value, words_of }
 import ./model { Meaning, Picture }
 import ./problem { Limit, Problem }
-import ./solver
+import ./transcript { explanation_of }
 
 data HeardPossibility { event: Text, leaves: Text = "", rest_count: Int = 0, choices: Int = 1 }
 
@@ -88,7 +88,7 @@ fn HeardStep.hear(edit self, line: Str) {
   }
 }
 
-fn heard_steps(stated: Problem, lines: [Text]) -> List<HeardStep> {
+fn steps_in(stated: Problem, lines: [Text]) -> List<HeardStep> {
   var steps = List<HeardStep>()
   for at, line in lines {
     if line.strip_prefix("Consider ") is some(brief) {
@@ -186,17 +186,16 @@ fn expect_true(step: HeardStep) -> List<Meaning> {
   })
 }
 
-fn heard(stated: Problem, detail: Detail) -> List<HeardStep> {
-  var lines = List<Text>()
-  explanation.explain(solver.solve(stated), detail, more => lines.extend(more))
+fn heard_steps(stated: Problem, detail: Detail) -> List<HeardStep> {
+  var lines = explanation_of(stated, detail)
   ending = lines.pop() else panic("something is always said")
   expect ending.starts_with("So the answer is {model.all_ways(stated).size.with_commas()} way")
-  heard_steps(stated, lines)
+  steps_in(stated, lines)
 }
 
 test "every step that is heard is true, and builds on the steps that it names" {
   for small in model.small_requests(5, 3) {
-    steps = heard(small, :every_step)
+    steps = heard_steps(small, :every_step)
     var known = Map<Text, Meaning>()
     for step in steps {
       for index, left in expect_true(step) {
@@ -214,7 +213,7 @@ test "every step that is heard is true, and builds on the steps that it names" {
 test "the main step is true, and starts from the stated problem" {
   for small in model.small_requests(5, 3) {
     var wanted: List<Meaning> = [model.meaning(small)]
-    for step in heard(small, :main_step) {
+    for step in heard_steps(small, :main_step) {
       expect wanted == [model.meaning(step.problem)]
       wanted = expect_true(step)
     }

@@ -2,18 +2,10 @@
 import ./diagnosis
 import ./diagnosis_speech
 import ./listener
-import ./model { plain }
+import ./model { choose, factorial, plain }
 
 // It's worked even where the method doesn't apply, to check that it isn't suggested there.
 type Worked { applies: Bool, mistake: Text, flaw: Text, first: Int, operation: Text, second: Int }
-
-fn factorial(n: Int) -> Int {
-  if n == 0 { 1 } else { n * factorial(n - 1) }
-}
-
-fn choose(n: Int, k: Int) -> Int {
-  if k > n { 0 } else { factorial(n) / factorial(k) / factorial(n - k) }
-}
 
 fn count(problem: Problem) -> Int { model.all_ways(problem).size }
 
