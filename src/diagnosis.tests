@@ -1,4 +1,5 @@
 import ./model { plain, special_box }
+import ./slip_model { could_make, mistaken, versions_after_pairs }
 
 fn causes_of(stated: Problem, answer: Size) -> Causes {
   find_causes(solver.solve(stated), Nat.from_u64(u64(answer)))
@@ -35,6 +36,39 @@ test "each slip is found from a number that was worked out by hand" {
   first_has_two = shares.with_limits(problem.Limit {}, [special_box(0, least: 2)])
   expect suggests(first_has_two, 1, [:limit_on_every_box])
   expect suggests(first_has_two, 18, [:reversed_limits])
+}
+
+test "a student who makes one slip hears the version that they solved, with one slip named" {
+  for small in slip_model.requests() {
+    solution = solver.solve(small)
+    one_box = small.special.first()?.box else 0
+    for mistake in Slip.all.filter(each => could_make(small, model.meaning(small), each)) {
+      solved = mistaken(model.meaning(small), "{mistake.phrase(small)}.", one_box) else continue
+      answer = Nat.from_u64(u64(model.count_of(solved)))
+      if answer == solution.count { continue }
+
+      found = find_causes(solution, answer).suggestions
+      expect found.count(each => model.meaning(each.altered.problem) == solved) == 1
+      expect found.all(each => each.slips.size == 1)
+    }
+  }
+}
+
+test "a student who makes two slips hears the version that they solved, unless one cause fits" {
+  set_time_limit(120s)
+  for small in slip_model.requests() {
+    solution = solver.solve(small)
+    for solved in versions_after_pairs(small) {
+      answer = Nat.from_u64(u64(model.count_of(solved)))
+      if answer == solution.count { continue }
+
+      found = find_causes(solution, answer)
+      if found.count() > found.suggestions.count(each => each.slips.size == 2) { continue }
+
+      heard_versions = found.suggestions.map(each => model.meaning(each.altered.problem))
+      expect heard_versions.has(solved)
+    }
+  }
 }
 
 test "two slips are suggested only if no single one will do" {
