@@ -30,13 +30,10 @@ None.
 ## Other rules
 
 ### Stating a problem
-- The order of items inside a box never matters.
 - Zero items and zero boxes are allowed. Placing no items is 1 way, unless a box has a minimum.
 - Limits that the items can't meet give 0 ways, with the reason. A minimum above its maximum, or a
   bound that's given twice, is refused.
-- A single box's minimum or maximum replaces the general one, and the box keeps the other bound.
 - A limit for a single box is refused if the boxes are identical, since it would tell that box apart.
-- A number of items, boxes or cases, or a limit, is at most 2 to the power 48.
 - `different` and `distinguishable` mean distinct, and `indistinguishable` means identical. `with`,
   `and` and `holds` may join limits. Any other unexpected word is refused.
 
@@ -50,15 +47,15 @@ None.
 - If its main step has more than six possibilities, `solve` reads five and totals the others. `steps`
   reads them all, and says no formula.
 - The warning about slow work is said at most once, straight after the problem is read back. The work
-  then goes ahead, however long it takes. My formula is worked out before anything is said, since it
-  may yet be refused, so it never causes the warning.
+  then goes ahead, however long it takes.
+- My formula is worked out before anything is said, since it may yet be refused.
 
 ### Looking for a cause
 - `check` suggests every single cause that fits: first the altered assumptions, and then the wrong
   methods, in README.md's order, all numbered together. Where two causes lead to the same problem, it
   names the first.
-- A misread minimum or maximum is tried on all the boxes at once. Mixing up "at least" and "at most"
-  changes only a limit that is read back with those words, and `at most 0` is read back as "exactly 0".
+- Mixing up "at least" and "at most" changes only a limit that is read back with those words, and
+  `at most 0` is read back as "exactly 0".
 - Pairs are suggested only if no single cause fits. Any two altered assumptions are an allowed pair,
   except for these:
   - two about the minimum, two about the maximum, or two about which boxes have a limit, which

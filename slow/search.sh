@@ -1,6 +1,9 @@
 #!/bin/sh
 # Tests the time and memory that the search for a cause takes, on each kind of large problem that is
 # solved at once. The gate doesn't run it, so use: PROGRAM=tmp/counting slow/search.sh
+#
+# Whether 20 seconds is enough depends on the machine. The two requests with 5,000 distinct items and
+# "at least 1 at most 200" have taken from 9 seconds to over 30, and fail here with 124 if they overrun.
 set -eu
 export STET_MEMORY=2G
 failures=0
