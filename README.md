@@ -242,7 +242,7 @@ The command has not been tried with a real screen reader.
 ### Time
 
 - Counts are exact, however many digits they have. Textbook problems take well under a second, but 2,000
-  distinct items in 10 distinct boxes, with at least 2 in each, take about 15 seconds.
+  distinct items in 10 distinct boxes, with at least 2 in each, take 15 to 30 seconds.
 - A large search for a cause may take half a minute, or more on a busy machine. The two requests in
   slow/search.sh with 5,000 distinct items and `at least 1 at most 200` have taken 26 and 31 seconds,
   which is over that script's limit. You hear the verdict and the right answer before the search begins.
