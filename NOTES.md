@@ -74,7 +74,7 @@ None.
   that this is my number. Factorials are said as their values.
 - A version is too large only if it's beyond the sizes in rule 15. The same goes for a count that a
   wrong method needs. Work is counted and not timed, so every machine finds the same causes.
-  - It's skipped if it has over 1,000 items and more than my problem, or over about two million steps
+  - It may be skipped if it has over 1,000 items and more than my problem, or over about two million steps
     and more than my problem. The falling factorial is sized by its items alone, however many boxes it
     has.
   - Otherwise, if it has over 1,000 items, it's given up once it has taken both twice my problem's work
